@@ -1,0 +1,42 @@
+// The places in a pyramid. They're laid like bricks, so each row is half a place along from the one
+// below it.
+
+pub const most_rows = 6
+
+// These are in the picture's units. A row is as high as an acrobat's shoulders.
+pub const place_width = 60
+pub const row_height = 70
+
+pub type Side = left | right
+pub type Row = Int where 0 <= it < most_rows
+
+// This is far wider than any room, so no pyramid comes near either end.
+pub type Slot = Int where -20 <= it <= 20
+
+// Row 0 is the floor.
+pub data Place { row: Row, slot: Slot }
+
+// How far to the right of the floor's slot 0 this place is.
+pub fn Place.x(self) -> Int { @slot * place_width + @row * (place_width / 2) }
+
+pub fn Place.y(self) -> Int { @row * row_height }
+
+// Whether someone here would have a foot on a shoulder of someone at `lower`.
+pub fn Place.rests_on(self, lower: Place) -> Bool {
+  claim result == (@y() - lower.y() == row_height and (@x() - lower.x()).abs() < place_width)
+
+  @row == lower.row + 1 and (@slot == lower.slot or @slot == lower.slot - 1)
+}
+
+pub fn Place.is_toward(self, side: Side, from: Place) -> Bool {
+  match side {
+    :left => @x() < from.x()
+    :right => @x() > from.x()
+  }
+}
+
+// The square of the straight distance, which is enough to say what's nearest.
+pub fn Place.distance_squared(self, other: Place) -> Int {
+  (across, up) = (@x() - other.x(), @y() - other.y())
+  across * across + up * up
+}

@@ -1,0 +1,49 @@
+// A pyramid as text, from its top row down, with each acrobat's initial.
+pub fn sketch(pyramid: Pyramid) -> List<Text> {
+  left = pyramid.places.values().map(place => place.x()).min() else 0
+  var lines = List<Text>()
+  for row in reverse 0..pyramid.height() {
+    var line = ""
+    for acrobat in pyramid.aboard().sorted_by(one => pyramid.places[one].x()) {
+      place = pyramid.places[acrobat]
+      if place.row != row { continue }
+      line = line.pad_end((place.x() - left) / 30) + acrobat.title.first_bytes(1)
+    }
+
+    lines.push(line)
+  }
+
+  lines
+}
+
+test "the rehearsal is a classic pyramid, with the sturdiest under its middle" {
+  expect sketch(Pyramid.rehearsal()) == ["   P", "  L R", " S K Y", "T B O M"]
+}
+
+test "crouching spreads the rows, but never puts everyone on the floor" {
+  var pyramid = Pyramid.rehearsal()
+  pyramid.crouch()
+  expect sketch(pyramid) == ["  P R", " L S Y", "M O B T K"]
+  for _ in 0..2 {
+    pyramid.crouch()
+    expect sketch(pyramid) == [" P L Y R", "K T B O M S"]
+  }
+}
+
+test "stacking adds a row, up to the ceiling" {
+  var pyramid = Pyramid.rehearsal()
+  pyramid.stack_higher()
+  expect sketch(pyramid) == ["  P", " L R", "Y S", " M K", "O B T"]
+  for _ in 0..2 {
+    pyramid.stack_higher()
+    expect pyramid.height() == 6
+  }
+}
+
+test "any number of acrobats can be stacked to any height that they can reach" {
+  count = each(1..=10)
+  for height in 1..=min(count, 6) {
+    pyramid = Pyramid.stacked(Acrobat.all[..count], height)
+    expect pyramid.height() == height and pyramid.places.size == count
+  }
+}
