@@ -7,7 +7,11 @@ pub const most_rows = 6
 pub const place_width = 60
 pub const row_height = 70
 
-pub type Side = left | right
+pub table Side | sign: Int {
+  left         | -1
+  right        | 1
+}
+
 pub type Row = Int where 0 <= it < most_rows
 
 // This is far wider than any room, so no pyramid comes near either end.
@@ -26,6 +30,15 @@ pub fn Place.rests_on(self, lower: Place) -> Bool {
   claim result == (@y() - lower.y() == row_height and (@x() - lower.x()).abs() < place_width)
 
   @row == lower.row + 1 and (@slot == lower.slot or @slot == lower.slot - 1)
+}
+
+// The places that rest on this one, of which there are none under the ceiling.
+pub fn Place.places_above(self) -> List<Place> {
+  claim every place: Place { result.has(place) == place.rests_on(self) }
+
+  row = Row.of(@row + 1) else return []
+  right = Place { row, slot: @slot }
+  if Slot.of(@slot - 1) is some(slot) { [Place { row, slot }, right] } else { [right] }
 }
 
 pub fn Place.is_toward(self, side: Side, from: Place) -> Bool {

@@ -1,6 +1,6 @@
 // Who stands where, and the ways in which that can change.
 import ./acrobats { Acrobat }
-import ./places { Place, Row, most_rows, place_width }
+import ./places { Place, Row, Side, most_rows, place_width }
 
 pub type Pyramid {
   pub readonly places: Map<Acrobat, Place> = Map(),
@@ -99,4 +99,89 @@ fn Pyramid.restack(edit self, height: Int) {
   troupe = @aboard()
   if troupe.is_empty() { return }
   self = Pyramid.stacked(troupe, min(height, troupe.size))
+}
+
+// Whether this acrobat is off the floor, with nobody on their shoulders.
+pub fn Pyramid.is_top_performer(self, acrobat: Acrobat) -> Bool {
+  here = @places.get(acrobat) else return false
+  here.row > 0 and not @places.any((_, upper) => upper.rests_on(here))
+}
+
+// An acrobat can climb to an empty place on the shoulders of someone else.
+spec fn can_climb_to(pyramid: Pyramid, climber: Acrobat, side: Side, place: Place) -> Bool {
+  place.is_toward(side, pyramid.places[climber])
+    and (every _, taken in pyramid.places { taken != place })
+    and any carrier, lower in pyramid.places { carrier != climber and place.rests_on(lower) }
+}
+
+// Moves a top performer to the nearest supported place on that side of them, or to the lower of two
+// that are as near. Returns false if they stay where they are.
+pub fn Pyramid.climb(edit self, climber: Acrobat, side: Side) -> Bool {
+  claim result
+    == (old @is_top_performer(climber)
+      and any place: Place { can_climb_to(old self, climber, side, place) })
+  claim if result { can_climb_to(old self, climber, side, @places[climber]) }
+  claim if result {
+    every place: Place {
+      if can_climb_to(old self, climber, side, place) {
+        @places[climber].distance_squared((old @places)[climber])
+          <= place.distance_squared((old @places)[climber])
+      }
+    }
+  }
+
+  claim every one: Acrobat {
+    if one != climber or not result { @places.get(one) == (old @places).get(one) }
+  }
+
+  claim @places.has(climber) == (old @places).has(climber)
+
+  if not @is_top_performer(climber) { return false }
+  from = @places[climber]
+  to = @perches(climber)
+      .filter(place => place.is_toward(side, from))
+      .min_by(place => (place.distance_squared(from), place.row))
+    else return false
+  @places[climber] = to
+  true
+}
+
+// The empty places on the shoulders of everyone but `climber`. Some may be listed twice.
+fn Pyramid.perches(self, climber: Acrobat) -> List<Place> {
+  claim every place: Place {
+    result.has(place)
+      == (not @is_taken(place)
+        and any carrier, lower in @places { carrier != climber and place.rests_on(lower) })
+  }
+
+  var found = List<Place>()
+  for carrier, lower in @places {
+    invariant every place: Place {
+      found.has(place) == any done, under in @places {
+        not _rest.has(done) and done != climber and place.rests_on(under)
+      }
+    }
+
+    if carrier != climber { found.extend(lower.places_above()) }
+  }
+
+  found.filter(place => not @is_taken(place))
+}
+
+// One beat of a lean, in which each acrobat gets a turn to climb. The highest go first, and then
+// those nearest that side, so that each makes room for the next. Returns whether anyone moved.
+pub fn Pyramid.lean(edit self, side: Side) -> Bool {
+  // However long the lean goes on, it drops nobody, and leaves the bottom row as it is.
+  claim every one: Acrobat { @places.has(one) == (old @places).has(one) }
+  claim every one, was in old @places {
+    @places[one] == was
+      or (was.row > 0 and @places[one].row > 0 and @places[one].is_toward(side, was))
+  }
+
+  var has_moved = false
+  for climber in @aboard().sorted_by(one => (-@places[one].row, -side.sign * @places[one].x())) {
+    if @climb(climber, side) { has_moved = true }
+  }
+
+  has_moved
 }

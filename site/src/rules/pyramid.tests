@@ -47,3 +47,23 @@ test "any number of acrobats can be stacked to any height that they can reach" {
     expect pyramid.height() == height and pyramid.places.size == count
   }
 }
+
+test "a lean sends the top performers toward that side, a place at a time" {
+  var pyramid = Pyramid.rehearsal()
+  expect pyramid.lean(:right)
+  expect sketch(pyramid) == ["   L P", "  S R", "   K Y", "T B O M"]
+  expect pyramid.lean(:right)
+  expect sketch(pyramid) == ["   S L", "    R P", "   K Y", "T B O M"]
+}
+
+test "someone who is being stood on can't climb, and nor can the bottom row" {
+  var pyramid = Pyramid.rehearsal()
+  expect not pyramid.climb(each(:lola, :kofi, :tiny), each(:left, :right))
+}
+
+test "a climber with nowhere to go stays put, and never steps down to the floor" {
+  var pyramid = Pyramid.stacked([:bruno, :olga, :pip], 2)
+  expect pyramid.lean(:left)
+  expect not pyramid.lean(:left)
+  expect sketch(pyramid) == ["P", " B O"]
+}
