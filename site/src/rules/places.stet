@@ -41,6 +41,11 @@ pub fn Place.places_above(self) -> List<Place> {
   if Slot.of(@slot - 1) is some(slot) { [Place { row, slot }, right] } else { [right] }
 }
 
+// The places on the floor from which a triangle rises to this one.
+pub fn Place.floor_below(self) -> List<Place> {
+  List.filled_by(@row + 1, step => Place { row: 0, slot: @slot + step })
+}
+
 pub fn Place.is_toward(self, side: Side, from: Place) -> Bool {
   match side {
     :left => @x() < from.x()

@@ -185,3 +185,39 @@ pub fn Pyramid.lean(edit self, side: Side) -> Bool {
 
   has_moved
 }
+
+// Takes the fallers out. Anyone who is left with no support drops into the nearest opening, since
+// nobody is willing to get down.
+pub fn Pyramid.lose(edit self, fallers: [Acrobat]) {
+  claim every one: Acrobat {
+    @places.has(one) == ((old @places).has(one) and not fallers.has(one))
+  }
+
+  var rest = Pyramid { middle: @middle }
+  survivors = @aboard().filter(one => not fallers.has(one)).sorted_by(one => @places[one].row)
+  for acrobat in survivors {
+    invariant every one, _ in rest.places { survivors.has(one) }
+
+    if not rest.places.has(acrobat) and rest.has_room_at(@places[acrobat]) {
+      rest.board(acrobat, @places[acrobat])
+    }
+  }
+
+  for at, acrobat in survivors {
+    invariant every one, _ in rest.places { survivors.has(one) }
+    invariant every one in survivors[..at] { rest.places.has(one) }
+
+    if not rest.places.has(acrobat) { rest.board(acrobat, rest.nearest_opening(@places[acrobat])) }
+  }
+
+  self = rest
+}
+
+fn Pyramid.nearest_opening(self, from: Place) -> Place {
+  claim @has_room_at(result)
+
+  (from.floor_below() + @places.values().flat_map(place => place.places_above()))
+      .filter(place => @has_room_at(place))
+      .min_by(place => (place.distance_squared(from), place.row))
+    else panic("ten acrobats can't fill every place up to the ceiling")
+}

@@ -67,3 +67,19 @@ test "a climber with nowhere to go stays put, and never steps down to the floor"
   expect not pyramid.lean(:left)
   expect sketch(pyramid) == ["P", " B O"]
 }
+
+test "those who still have a shoulder under them stay where they are when someone falls" {
+  var pyramid = Pyramid.rehearsal()
+  pyramid.lose([:bruno])
+  expect sketch(pyramid) == ["   P", "  L R", " S K Y", "T   O M"]
+}
+
+test "those who lose all their support drop into the nearest opening" {
+  var pyramid = Pyramid.rehearsal()
+  pyramid.lose([:lola, :remy])
+  expect sketch(pyramid) == ["  P", " S K Y", "T B O M"]
+
+  // Kofi lands first, and the other two find that he's under them.
+  pyramid.lose([:tiny, :bruno, :olga, :magda])
+  expect sketch(pyramid) == [" P", "S Y", " K"]
+}
