@@ -1,0 +1,59 @@
+import ./places { Side }
+
+pub type Move = crouch | stack_higher | lean(Side) | lose(Acrobat)
+
+// The pyramid that some moves make of the rehearsal's.
+pub fn after(moves: [Move]) -> Pyramid {
+  var pyramid = Pyramid.rehearsal()
+  for move in moves {
+    match move {
+      :crouch => pyramid.crouch()
+      :stack_higher => pyramid.stack_higher()
+      :lean(side) => _ = pyramid.lean(side)
+      :lose(acrobat) => pyramid.lose([acrobat])
+    }
+  }
+
+  pyramid
+}
+
+fn kilos(pyramid: Pyramid, balance: Percent) -> List<Int> {
+  loads(pyramid, balance).map(load => load.kilos)
+}
+
+test "an upright pyramid shares each load evenly, with an odd kilo going left" {
+  expect kilos(Pyramid.rehearsal(), 50) == [220, 207, 139, 124, 141, 103, 92, 73, 66, 38]
+}
+
+test "a sway moves weight to that side" {
+  three = Pyramid.stacked([:bruno, :olga, :lola], 2)
+  expect kilos(three, 75) == [98 + 14, 91 + 40, 54]
+}
+
+// This works upward from one acrobat, where the real code works down a row at a time.
+fn model_load(pyramid: Pyramid, acrobat: Acrobat, balance: Int) -> Int {
+  here = pyramid.places[acrobat]
+  var total = acrobat.kilos
+  for upper, there in pyramid.places {
+    offset = here.x() - there.x()
+    if there.row != here.row + 1 or offset.abs() != 30 { continue }
+    whole = model_load(pyramid, upper, balance)
+    is_shared =
+      pyramid.places.any((_, other) => other.row == here.row and other.x() == there.x() - offset)
+    right_share = whole * balance / 100
+    total += if not is_shared {
+      whole
+    } else if offset > 0 {
+      right_share
+    } else {
+      whole - right_share
+    }
+  }
+
+  total
+}
+
+test "every load agrees with a plain model" (moves: List<Move>, balance: Percent) {
+  pyramid = after(moves)
+  expect kilos(pyramid, balance) == pyramid.aboard().map(one => model_load(pyramid, one, balance))
+}
