@@ -1,0 +1,24 @@
+// Who may be at the door. Each one means another way through the house.
+import ./house { Room }
+
+pub table Visitor | title: Str       | errand: Str                | patience_seconds: Int {
+  postie          | "The postie"     | "has a parcel to sign for" | 60
+  neighbor        | "Mrs. Pruitt"    | "has come about the noise" | 75
+  impresario      | "The impresario" | "is looking for a new act" | 90
+}
+
+pub fn Visitor.route(self) -> List<Room> {
+  match self {
+    :postie => [:studio, :attic, :linen_room, :landing, :stairs, :hall]
+    :neighbor => [
+      :studio, :linen_room, :attic, :stairs, :library, :conservatory, :dining_room, :hall,
+    ]
+    :impresario => [
+      :studio, :landing, :attic, :stairs, :gallery, :library, :music_room, :dining_room,
+      :linen_room, :hall,
+    ]
+  }
+}
+
+// The last doorway on a route is the front door, which needs no fitting.
+pub fn Visitor.doorway_count(self) -> Int { @route().size - 1 }

@@ -1,0 +1,168 @@
+// One walk through the house, from the ring of the bell to the front door.
+import ./acrobats { Acrobat }
+import ./bodies { body_half_width, misfits }
+import ./gait { Controls, Gait }
+import ./house { Room, half_width, room_length }
+import ./loads { Load, loads }
+import ./outlines { Point }
+import ./places { Side }
+import ./pyramid { Pyramid }
+import ./strain { Step, Strain, endurance_ms }
+import ./visitors { Visitor }
+
+// A lean that's held pauses after its first beat, so that a tap is just one.
+const first_beat_ms = 450
+const beat_ms = 380
+const ring_interval_ms = 15_000
+
+// The troupe keeps this far from the wall behind it, and opens the front door from as far away.
+const clearance = 110.0
+
+pub type Mishap = knocked_off | gave_way
+
+// `from` and `distance` are where they were when it happened.
+pub data Fall {
+  acrobat: Acrobat,
+  mishap: Mishap,
+  room: Room,
+  from: Point,
+  distance: F64,
+  at_ms: Int,
+}
+
+pub type Move = lean(Side) | crouch | stop
+
+// Something that the player should see or hear about.
+pub type Event =
+  | climbed
+  | crouched
+  | stacked
+  | too_slow
+  | bumped
+  | cleared
+  | fell(List<Acrobat>, Mishap)
+  | rang
+  | arrived
+
+pub type Walk {
+  pub readonly visitor: Visitor,
+  pub readonly pyramid: Pyramid = Pyramid.rehearsal(),
+  pub readonly strain: Strain = Strain(),
+  pub readonly gait: Gait = Gait(clearance),
+  pub readonly falls: List<Fall> = [],
+  pub readonly rooms_passed: Int = 0,
+  pub readonly elapsed_ms: Int = 0,
+  pub readonly has_arrived: Bool = false,
+  next_beat_ms: Int = 0,
+}
+
+pub fn Walk.new(visitor: Visitor) -> Walk { Walk { visitor } }
+
+pub fn Walk.room(self) -> Room { @visitor.route()[@rooms_passed] }
+
+// The distance of the next doorway.
+pub fn Walk.wall(self) -> F64 { F64(@rooms_passed + 1) * room_length }
+
+pub fn Walk.loads(self) -> List<Load> {
+  loads(@pyramid, (50.0 + @gait.stance.sway * 8.0).round().to_int_clamped(0, 100))
+}
+
+// Those who would be knocked off if the doorway were here.
+pub fn Walk.misfits(self) -> List<Acrobat> { misfits(@pyramid, @gait.stance, @room().doorway()) }
+
+pub fn Walk.perform(edit self, move: Move) -> Event? {
+  // No move drops anyone by itself.
+  claim every one: Acrobat { @pyramid.places.has(one) == (old @pyramid).places.has(one) }
+
+  if @has_arrived { return none }
+  match move {
+    :lean(side) => {
+      @next_beat_ms = @elapsed_ms + first_beat_ms
+      if @pyramid.lean(side) { :climbed } else { none }
+    }
+    :crouch => {
+      @pyramid.crouch()
+      :crouched
+    }
+    :stop => {
+      if not @gait.stop_short() { return :too_slow }
+      @pyramid.stack_higher()
+      :stacked
+    }
+  }
+}
+
+pub fn Walk.advance(edit self, controls: Controls, step: Step) -> List<Event> {
+  if @has_arrived { return [] }
+  @elapsed_ms += step
+  @move_along(controls, step)
+  events = [@keep_leaning(controls.lean), @bear_weight(step), @meet_wall(), @hear_bell(step)]
+  events.filter_map(event => event)
+}
+
+fn Walk.move_along(edit self, controls: Controls, step: Step) {
+  // Having just come through a doorway, they may be nearer to it than they can back up.
+  furthest_back = min(@wall() - room_length + clearance, @gait.distance)
+  @gait.advance(controls, F64(step) / 1000.0)
+  @gait.keep_beyond(furthest_back)
+
+  offsets = @pyramid.places.values().map(place => place.x() - @pyramid.middle)
+  reach = half_width - 2.0 * body_half_width
+  @gait.keep_between(-reach - F64(offsets.min() else 0), reach - F64(offsets.max() else 0))
+}
+
+fn Walk.keep_leaning(edit self, lean: Side?) -> Event? {
+  side = try lean
+  if @elapsed_ms < @next_beat_ms { return none }
+  @next_beat_ms = @elapsed_ms + beat_ms
+  if @pyramid.lean(side) { :climbed } else { none }
+}
+
+fn Walk.bear_weight(edit self, step: Step) -> Event? {
+  // Weight drops nobody who hasn't already trembled for the whole time.
+  claim every one, _ in (old @pyramid).places {
+    @pyramid.places.has(one) or (old @strain).trembled_ms(one) >= endurance_ms
+  }
+
+  @drop(@strain.bear(@loads(), step), :gave_way)
+}
+
+fn Walk.meet_wall(edit self) -> Event? {
+  if @room() == :hall {
+    @has_arrived = @gait.distance >= @wall() - clearance
+    return if @has_arrived { :arrived } else { none }
+  }
+
+  if @gait.distance < @wall() { return none }
+  caught = @misfits()
+
+  // If none of the bottom row gets through then nobody does, so there's always someone aboard.
+  if not @pyramid.places.any((one, place) => place.row == 0 and not caught.has(one)) {
+    @gait.bounce_off(@wall())
+    return :bumped
+  }
+
+  event = @drop(caught, :knocked_off) else :cleared
+  @rooms_passed += 1
+  event
+}
+
+fn Walk.hear_bell(self, step: Step) -> Event? {
+  if @elapsed_ms % ring_interval_ms < step and not @has_arrived { :rang } else { none }
+}
+
+fn Walk.drop(edit self, fallers: [Acrobat], mishap: Mishap) -> Event? {
+  claim every one: Acrobat {
+    @pyramid.places.has(one) == ((old @pyramid).places.has(one) and not fallers.has(one))
+  }
+
+  if fallers.is_empty() { return none }
+  distance = min(@gait.distance, @wall())
+  @falls += fallers.map(acrobat => {
+    from = @gait.stance.feet(@pyramid, acrobat)
+    Fall { acrobat, mishap, room: @room(), from, distance, at_ms: @elapsed_ms }
+  })
+
+  @pyramid.lose(fallers)
+  :fell(fallers, mishap)
+}

@@ -1,0 +1,152 @@
+const forward = Controls { stride: 1 }
+
+pub fn hold(edit walk: Walk, controls: Controls, ms: Int) -> List<Event> {
+  var events = List<Event>()
+  for _ in 0..ms / 20 { events += walk.advance(controls, 20) }
+
+  events
+}
+
+pub fn walk_through(edit walk: Walk) -> List<Event> {
+  room = walk.rooms_passed
+  var events = List<Event>()
+  for _ in 0..500 {
+    if walk.rooms_passed > room or walk.has_arrived { break }
+    events += walk.advance(forward, 20)
+  }
+
+  events.filter(event => event != :rang)
+}
+
+fn steer_to(edit walk: Walk, x: F64) {
+  while (walk.gait.stance.x - x).abs() > 10.0 {
+    _ = walk.advance(Controls { steer: if x > walk.gait.stance.x { 1 } else { -1 } }, 20)
+  }
+}
+
+fn restack(edit walk: Walk, height: Int) {
+  // A crouch or a stop also tidies away an earlier lean.
+  if walk.pyramid.height() >= height { _ = walk.perform(:crouch) }
+  while walk.pyramid.height() > height { _ = walk.perform(:crouch) }
+  while walk.pyramid.height() < height {
+    _ = hold(edit walk, forward, 400)
+    expect walk.perform(:stop) == :stacked
+  }
+}
+
+// How a player who reads the hints takes a room: the rows, the beats of lean to the right, and
+// where to stand.
+table plan(room: Room) -> (Int, Int, F64) {
+  :studio       => (4, 0, 80.0)
+  :attic        => (3, 0, -15.0)
+  :linen_room   => (5, 0, -70.0)
+  :landing      => (4, 2, 26.0)
+  :stairs       => (4, -3, 0.0)
+  :library      => (2, 0, 0.0)
+  :conservatory => (4, 0, -50.0)
+  :dining_room  => (3, 3, 53.0)
+  :gallery      => (6, 0, 0.0)
+  :music_room   => (5, 4, -62.0)
+  :hall         => (4, 0, 0.0)
+}
+
+pub fn play_well(visitor: Visitor) -> Walk {
+  var walk = Walk(visitor)
+  for room in visitor.route() {
+    (height, lean, x) = plan(room)
+    restack(edit walk, min(height, 5))
+    steer_to(edit walk, x)
+    while walk.gait.distance < walk.wall() - 300.0 { _ = walk.advance(forward, 20) }
+    if height == 6 { restack(edit walk, 6) }
+    for _ in 0..lean.abs() {
+      _ = walk.perform(:lean(if lean < 0 { :left } else { :right }))
+      _ = hold(edit walk, Controls {}, 300)
+    }
+
+    _ = walk_through(edit walk)
+  }
+
+  walk
+}
+
+test "every visitor can be reached with all ten aboard, and time to spare" {
+  visitor = each(Visitor.all)
+  walk = play_well(visitor)
+  expect walk.has_arrived and walk.falls.is_empty()
+  expect walk.elapsed_ms < visitor.patience_seconds * 650
+}
+
+test "a doorway knocks off just those who don't fit it" {
+  var walk = Walk(:postie)
+  steer_to(edit walk, 80.0)
+  expect walk_through(edit walk) == [:cleared]
+  steer_to(edit walk, 0.0)
+  expect walk_through(edit walk) == [:fell([:pip], :knocked_off)]
+  expect walk.falls.map(fall => (fall.acrobat, fall.room)) == [(Acrobat.pip, Room.attic)]
+  expect walk.pyramid.aboard().size == 9 and walk.room() == :linen_room
+}
+
+test "a bottom row that misses the doorway altogether bounces off the wall" {
+  var walk = Walk(:postie)
+  _ = hold(edit walk, Controls { steer: -1 }, 3000)
+  events = walk_through(edit walk)
+  expect events.has(:bumped) and events.all(event => event == :bumped)
+  expect walk.rooms_passed == 0 and walk.falls.is_empty()
+}
+
+test "Bruno can hold a tower of six rows for four seconds" {
+  var walk = Walk(:postie)
+  restack(edit walk, 6)
+  expect hold(edit walk, Controls {}, 4000).is_empty() and walk.strain.is_trembling(:bruno)
+  expect hold(edit walk, Controls {}, 20) == [:fell([:bruno], :gave_way)]
+}
+
+test "a lean that's held goes on climbing, a beat at a time" {
+  var walk = Walk(:postie)
+  expect walk.perform(:lean(:right)) == :climbed
+  expect hold(edit walk, Controls { lean: :right }, 440).is_empty()
+  expect hold(edit walk, Controls { lean: :right }, 420) == [:climbed, :climbed]
+}
+
+test "a stop from a standstill stacks nobody" {
+  var walk = Walk(:postie)
+  expect walk.perform(:stop) == :too_slow and walk.pyramid.height() == 4
+}
+
+test "the bell rings again every fifteen seconds" {
+  var walk = Walk(:postie)
+  expect hold(edit walk, Controls {}, 14_980).is_empty()
+  expect hold(edit walk, Controls {}, 15_020) == [:rang, :rang]
+}
+
+test "nothing changes once the door is open" {
+  walk = play_well(:postie)
+  var later = copy walk
+  expect later.perform(:crouch) is none and later.advance(forward, 50).is_empty()
+  expect later == walk
+}
+
+type Axis = Int where -1 <= it <= 1
+type Fumble = tap(Move) | held(stride: Axis, steer: Axis, lean: Side?) | charge
+
+test "however badly it's played, everyone is accounted for" (
+  visitor: Visitor,
+  fumbles: List<Fumble>,
+) {
+  set_time_limit(120s)
+  var walk = Walk(visitor)
+  for fumble in fumbles {
+    match fumble {
+      :tap(move) => _ = walk.perform(move)
+      :held(stride, steer, lean) => for _ in 0..20 {
+        _ = walk.advance(Controls { stride, steer, lean }, 50)
+      }
+      :charge => for _ in 0..70 { _ = walk.advance(forward, 50) }
+    }
+
+    aboard = walk.pyramid.aboard()
+    expect not aboard.is_empty()
+    expect (aboard + walk.falls.map(fall => fall.acrobat)).sorted_by(one => Int(one)) == Acrobat.all
+    expect walk.wall() - room_length <= walk.gait.distance < walk.wall()
+  }
+}
