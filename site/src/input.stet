@@ -1,0 +1,47 @@
+// What the player can press, and what they're holding down.
+import ./rules/gait { Controls }
+import ./rules/places { Side }
+import ./rules/walk { Move }
+
+pub type Button = forward | back | left | right | stop | crouch | lean_left | lean_right
+
+// These are physical keys, so the left hand's four stay together on any keyboard.
+pub table button_for(code: Str) -> Button? {
+  "ArrowUp"         => :forward
+  "ArrowDown"       => :back
+  "ArrowLeft"       => :left
+  "ArrowRight"      => :right
+  "KeyW" or "Space" => :stop
+  "KeyS"            => :crouch
+  "KeyA"            => :lean_left
+  "KeyD"            => :lean_right
+  else              => none
+}
+
+// What a button does at the moment that it's pressed.
+pub table move_for(button: Button) -> Move? {
+  :stop       => :stop
+  :crouch     => :crouch
+  :lean_left  => :lean(:left)
+  :lean_right => :lean(:right)
+  else        => none
+}
+
+// A key and a finger can hold the same button, which stays down until both let go.
+pub type Finger = key(Text) | pointer(Int)
+pub data Held { buttons: Map<Finger, Button> = Map() }
+
+pub fn Held.has(self, button: Button) -> Bool { @buttons.any((_, held) => held == button) }
+
+pub fn Held.controls(self) -> Controls {
+  lean = @axis(:lean_left, :lean_right)
+  Controls {
+    stride: @axis(:back, :forward),
+    steer: @axis(:left, :right),
+    lean: Side.all.first_where(side => side.sign == lean),
+  }
+}
+
+fn Held.axis(self, less: Button, more: Button) -> Int {
+  (if @has(more) { 1 } else { 0 }) - (if @has(less) { 1 } else { 0 })
+}
