@@ -1,8 +1,16 @@
 // The picture of the walk, as the camera that follows the troupe sees it.
+import ./art/camera { Camera, bay_length, bays, floor_level }
 import ./art/figure { Mood }
+import ./art/rooms { Bay, EndWall }
 import ./art/troupe { Troupe }
 import ./rules/acrobats { Acrobat }
+import ./rules/house { Room, room_length }
 import ./rules/walk { Walk }
+
+const rooms_in_sight = 3
+
+// A wall that the troupe has come through would hide them, so it fades away over this distance.
+const fade_distance = 100.0
 
 fn moods(walk: Walk) -> Map<Acrobat, Mood> {
   Map.of(
@@ -12,9 +20,56 @@ fn moods(walk: Walk) -> Map<Acrobat, Mood> {
 }
 
 pub view Stage(walk: Walk) {
+  live route = walk.visitor.route()
+  live camera = Camera.following(@route, walk.gait.distance)
   live stride = (F64(walk.elapsed_ms) / 70.0).sin() * min(walk.gait.pace() * 12.0, 7.0)
+  here = walk.rooms_passed
 
-  <svg class="scene" viewBox="-330 -540 660 660" role="img" aria-label="The pyramid">
-    <Troupe pyramid={walk.pyramid} stance={walk.gait.stance} moods={moods(walk)} stride={@stride}/>
+  // Things are painted from the furthest to the nearest.
+  <svg class="scene" viewBox="-330 -540 660 660" role="img" aria-label={walk.room().title}>
+    for index in reverse here..min(here + rooms_in_sight, @route.size) {
+      <g class="room-{@route[index].name}">
+        <FarWall camera={@camera} route={@route} index={index}/>
+        <Interior camera={@camera} route={@route} room={@route[index]} index={index}/>
+      </g>
+    }
+    // The first room carries on behind the camera.
+    behind = @route[max(here - 1, 0)]
+    <g class="room-{behind.name}">
+      <Interior camera={@camera} route={@route} room={behind} index={here - 1}/>
+    </g>
+    <g transform="translate(0 {@camera.jolt.to_fixed(1)})">
+      <Troupe
+        pyramid={walk.pyramid}
+        stance={walk.gait.stance}
+        moods={moods(walk)}
+        stride={@stride}
+      />
+    </g>
+    past = walk.gait.distance - F64(here) * room_length
+    if here > 0 and past < fade_distance {
+      <g class="room-{behind.name}" opacity={(1.0 - past / fade_distance).to_fixed(2)}>
+        <FarWall camera={@camera} route={@route} index={here - 1}/>
+      </g>
+    }
   </svg>
+}
+
+view FarWall(camera: Camera, route: [Room], index: Int) {
+  distance = F64(index + 1) * room_length
+
+  // The furthest doorway in sight is quite dark, so a room never pops into view behind it.
+  depth = (distance - camera.distance) / (F64(rooms_in_sight - 1) * room_length)
+
+  <g transform={camera.placing(floor_level(route, (index + 1) * bays), distance)}>
+    <EndWall room={route[index]} gloom={depth.clamp(0.0, 1.0)}/>
+  </g>
+}
+
+view Interior(camera: Camera, route: [Room], room: Room, index: Int) {
+  for bay in reverse index * bays..(index + 1) * bays {
+    if camera.sees(F64(bay + 1) * bay_length) {
+      <Bay camera={camera} route={route} room={room} bay={bay}/>
+    }
+  }
 }
