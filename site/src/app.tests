@@ -1,4 +1,5 @@
 import test_tabs { BrowserTab, css, open_tab, wait }
+import ./rules/acrobats { Acrobat }
 
 with test_tabs
 
@@ -22,4 +23,50 @@ test "A and D lean, S crouches, and W stacks higher after a few steps" {
   wait(300ms)
   tab.press("w")
   expect spot(tab, "pip") == "0, -210"
+}
+
+fn hold(tab: BrowserTab, key: Str, time: Duration) {
+  tab.key_down(key)
+  wait(time)
+  tab.key_up(key)
+}
+
+// The acrobats who have a mark of this kind: "misfit", "trembling" or "fallen".
+fn marked(tab: BrowserTab, mark: Str) -> List<Text> {
+  Acrobat.all.map(one => "{one.name}").filter(name => tab.count(css("[data-{mark}={name}]")) > 0)
+}
+
+test "the scales show what each of the bottom row bears, from left to right" {
+  tab = open_tab("/")
+  expect tab.texts(css(".scale")) == ["139 kg", "220 kg", "207 kg", "124 kg"]
+}
+
+test "those who wouldn't fit are marked, and the outline is solid once all would" {
+  tab = open_tab("/")
+  expect marked(tab, "misfit") == ["tiny"]
+  expect tab.count(css(".guide.fits")) == 0
+  hold(tab, "right", 600ms)
+  expect marked(tab, "misfit").is_empty() and tab.count(css(".guide.fits")) == 1
+}
+
+test "the doorway knocks off just those who were marked" {
+  tab = open_tab("/")
+  warned = marked(tab, "misfit")
+  hold(tab, "up", 3200ms)
+  expect marked(tab, "fallen") == warned and tab.count(css(".rider")) == 10 - warned.size
+}
+
+test "under six rows, Bruno trembles before he gives way" {
+  tab = open_tab("/")
+  for _ in 0..2 {
+    hold(tab, "up", 500ms)
+    tab.press("space")
+  }
+
+  wait(3900ms)
+  expect marked(tab, "trembling") == ["bruno"] and marked(tab, "fallen").is_empty()
+  expect tab.count(css(".costume-bruno.straining")) == 1
+  expect tab.texts(css(".scale.overloaded")) == ["443 kg"]
+  wait(200ms)
+  expect marked(tab, "fallen") == ["bruno"]
 }

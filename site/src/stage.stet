@@ -1,5 +1,7 @@
 // The picture of the walk, as the camera that follows the troupe sees it.
 import ./art/camera { Camera, bay_length, bays, floor_level }
+import ./art/chalk { Guide, Scales, Warnings }
+import ./art/fallen { Tumble }
 import ./art/figure { Mood }
 import ./art/rooms { Bay, EndWall }
 import ./art/troupe { Troupe }
@@ -12,17 +14,14 @@ const rooms_in_sight = 3
 // A wall that the troupe has come through would hide them, so it fades away over this distance.
 const fade_distance = 100.0
 
-fn moods(walk: Walk) -> Map<Acrobat, Mood> {
-  Map.of(
-    walk.pyramid.aboard().filter(one => walk.strain.is_trembling(one)),
-    one => (one, Mood.straining),
-  )
+fn mood(walk: Walk, misfits: [Acrobat], acrobat: Acrobat) -> Mood {
+  if walk.strain.is_trembling(acrobat) { return :straining }
+  if misfits.has(acrobat) { :worried } else { :proud }
 }
 
 pub view Stage(walk: Walk) {
   live route = walk.visitor.route()
   live camera = Camera.following(@route, walk.gait.distance)
-  live stride = (F64(walk.elapsed_ms) / 70.0).sin() * min(walk.gait.pace() * 12.0, 7.0)
   here = walk.rooms_passed
 
   // Things are painted from the furthest to the nearest.
@@ -38,21 +37,32 @@ pub view Stage(walk: Walk) {
     <g class="room-{behind.name}">
       <Interior camera={@camera} route={@route} room={behind} index={here - 1}/>
     </g>
-    <g transform="translate(0 {@camera.jolt.to_fixed(1)})">
-      <Troupe
-        pyramid={walk.pyramid}
-        stance={walk.gait.stance}
-        moods={moods(walk)}
-        stride={@stride}
-      />
-    </g>
+    <g transform="translate(0 {@camera.jolt.to_fixed(1)})"><Performers walk={walk}/></g>
     past = walk.gait.distance - F64(here) * room_length
     if here > 0 and past < fade_distance {
       <g class="room-{behind.name}" opacity={(1.0 - past / fade_distance).to_fixed(2)}>
         <FarWall camera={@camera} route={@route} index={here - 1}/>
       </g>
     }
+    for fall in walk.falls key fall.acrobat {
+      <Tumble fall={fall} now_ms={walk.elapsed_ms} camera={@camera} route={@route}/>
+    }
   </svg>
+}
+
+view Performers(walk: Walk) {
+  live room = walk.room()
+  live doorway = @room.doorway()
+  live misfits = walk.misfits()
+  live moods = Map.of(Acrobat.all, one => (one, mood(walk, @misfits, one)))
+  stride = (F64(walk.elapsed_ms) / 70.0).sin() * min(walk.gait.pace() * 12.0, 7.0)
+
+  if @room != :hall {
+    <Guide key={@room} doorway={@doorway} fits={@misfits.is_empty()}/>
+  }
+  <Troupe pyramid={walk.pyramid} stance={walk.gait.stance} moods={@moods} stride={stride}/>
+  <Warnings walk={walk} misfits={@misfits}/>
+  <Scales walk={walk}/>
 }
 
 view FarWall(camera: Camera, route: [Room], index: Int) {

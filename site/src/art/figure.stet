@@ -4,7 +4,7 @@ import ../rules/places { Side }
 
 pub type Mood = proud | worried | straining | dazed
 pub type Arm = on_hip | holding | raised
-pub type Leg = planted | bent | kicked
+pub type Leg = planted | bent | kicked | splayed
 
 pub data Limbs { arm: Arm, leg: Leg }
 pub data Pose { left: Limbs, right: Limbs, mood: Mood }
@@ -20,6 +20,7 @@ table leg_path(leg: Leg) -> (Str, Str) {
   :planted => ("M 6 -33 L 9 -18 L 10 -5", "translate(11 -3)")
   :bent    => ("M 6 -33 L 21 -21 L 13 -5", "translate(15 -3)")
   :kicked  => ("M 6 -33 L 22 -31 L 13 -18", "translate(11 -15) rotate(-55)")
+  :splayed => ("M 6 -33 L 33 -28", "translate(36 -32) rotate(-70)")
 }
 
 table hair_path(acrobat: Acrobat) -> Str {

@@ -1,0 +1,24 @@
+.backing, .chalk { fill: none; stroke-linejoin: round; }
+.backing { stroke: #2a162680; stroke-width: 7; }
+.chalk { fill: #fff4dc1f; stroke: white; stroke-width: 3.5; stroke-dasharray: 11 7; }
+.chalk.solid { fill: #e0261c66; }
+.fits .chalk { stroke: #9dffb4; stroke-dasharray: none; }
+.fits .chalk:not(.solid) { fill: #9dffb424; }
+
+/* It waits for the last doorway to fade, so that the two aren't confused. */
+.guide { animation: appear 600ms ease-in; }
+
+@keyframes appear {
+  0%, 40% { opacity: 0; }
+}
+
+.misfit circle { fill: #e0261c; stroke: white; stroke-width: 2; }
+.misfit path { stroke: white; stroke-width: 3; stroke-linecap: round; }
+
+.dial { fill: var(--ink); }
+.time-left { fill: none; stroke: var(--gold); stroke-width: 5; }
+
+.scale rect { fill: #2a1626d8; }
+.scale.overloaded rect { fill: #c81e15; }
+.scale text { fill: var(--paper); font-size: 14px; font-weight: 700; text-anchor: middle; }
+.scale tspan { font-size: 9px; font-weight: 400; }
