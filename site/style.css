@@ -5,12 +5,53 @@
 :root {
   --ink: #2a1626;
   --paper: #fff4dc;
+  --red: #c22a24;
   --gold: #f6c445;
   --font-heading: "Iowan Old Style", "Palatino Linotype", Palatino, Georgia, serif;
 }
 
-main { height: 100dvh; }
-.scene { display: block; width: 100%; height: 100%; background: var(--ink); }
+main { height: 100dvh; overflow: hidden; background: var(--ink); color: var(--ink); }
+.scene { display: block; width: 100%; height: 100%; min-height: 0; }
+
+.overline {
+  color: var(--red);
+  font-size: 0.72rem;
+  font-weight: 700;
+  letter-spacing: 0.12em;
+  text-transform: uppercase;
+}
+
+/* In a wide window the stage fills it, and the signs hang over the side walls. */
+.walking {
+  --side: clamp(11rem, 50vw - 40vh, 19rem);
+
+  position: relative;
+  display: grid;
+  grid-template:
+    "room  .          troupe" auto
+    ".     .          tools" 1fr
+    "shape commentary feet" auto
+    / var(--side) 1fr var(--side);
+  align-items: start;
+  gap: 0.75rem;
+  padding: min(1.1rem, 2vh);
+}
+
+.walking > * { position: relative; }
+.walking > .scene { position: absolute; inset: 0; }
+
+/* In a tall one, the signs go above the stage and the controls below it. */
+@media (max-aspect-ratio: 5 / 4) {
+  .walking {
+    grid-template:
+      "room       troupe" auto
+      ".          tools" 1fr
+      "commentary commentary" auto
+      "shape      feet" auto
+      / 1fr 1fr;
+    padding: 0.6rem;
+  }
+}
 
 .room-studio { --wall: #3f8f92; --panel: #276068; --floor: #d9a066; }
 .room-attic { --wall: #c98f58; --panel: #8a5634; --floor: #b7855c; }
@@ -23,3 +64,14 @@ main { height: 100dvh; }
 .room-gallery { --wall: #d38888; --panel: #94505e; --floor: #e8e0d4; }
 .room-music_room { --wall: #9470b4; --panel: #5e4482; --floor: #d6a66e; }
 .room-hall { --wall: #e2a45c; --panel: #a85c3c; --floor: #efe3cb; }
+
+.costume-bruno { --suit: #d7372f; --skin: #f0b48c; --hair: #2b1b22; }
+.costume-olga { --suit: #2f74c9; --skin: #f8cfae; --hair: #e9b93f; }
+.costume-tiny { --suit: #2c9a66; --skin: #e7a579; --hair: #b14d1f; }
+.costume-magda { --suit: #8a4cc0; --skin: #c98a5e; --hair: #2b1b22; }
+.costume-kofi { --suit: #f0a11b; --skin: #96603c; --hair: #1d1418; }
+.costume-sven { --suit: #17a2ae; --skin: #f8cfae; --hair: #f3dc8a; }
+.costume-yuki { --suit: #e9558f; --skin: #f3cb9f; --hair: #1d1418; }
+.costume-lola { --suit: #ef6c25; --skin: #b5764c; --hair: #43231a; }
+.costume-remy { --suit: #3b4796; --skin: #efbd98; --hair: #c22f3d; }
+.costume-pip { --suit: #e5332f; --skin: #fad3b4; --hair: #ef7d1e; }

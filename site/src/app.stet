@@ -1,7 +1,9 @@
 // Somebody Get the Door: walk a human pyramid through a house to answer the bell.
 import ./game
 import ./input { button_for }
+import ./signs { Commentary, RoomSign, TroupeSign }
 import ./stage { Stage }
+import ./words
 
 fn key_down(event: KeyEvent) {
   if event.ctrl or event.meta or event.alt { return }
@@ -11,7 +13,14 @@ fn key_down(event: KeyEvent) {
 }
 
 view Page() {
-  <main on.keydown={key_down(event)} on.keyup={game.release(:key(event.code))}>
+  <main
+    class="light walking"
+    on.keydown={key_down(event)}
+    on.keyup={game.release(:key(event.code))}
+  >
     <Stage walk={game.walk}/>
+    <RoomSign walk={game.walk}/>
+    <TroupeSign walk={game.walk}/>
+    <Commentary warning={words.warning(game.walk)} remark={game.remark}/>
   </main>
 }

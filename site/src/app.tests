@@ -56,6 +56,26 @@ test "the doorway knocks off just those who were marked" {
   expect marked(tab, "fallen") == warned and tab.count(css(".rider")) == 10 - warned.size
 }
 
+test "the signs follow the walk, and the scales still add up to those who are left" {
+  tab = open_tab("/")
+  expect tab.is_visible("Doorway 1 of 5") and tab.is_visible("The rehearsal room")
+  expect tab.texts(css(".figures")) == ["10 aboard 690 kg", "0:00 of 1:00"]
+  hold(tab, "up", 3200ms)
+  expect tab.is_visible("Doorway 2 of 5") and tab.is_visible("The attic")
+  expect tab.texts(css(".figures")) == ["9 aboard 603 kg", "0:03 of 1:00"]
+  expect tab.texts(css(".scale")) == ["272 kg", "207 kg", "124 kg"]
+  expect tab.texts(css(".commentary")) == ["Tiny didn’t fit."]
+  expect tab.count(css(".gone")) == 1 and tab.count(css(".gone.costume-tiny")) == 1
+}
+
+test "a stop from a standstill is explained, for a moment" {
+  tab = open_tab("/")
+  tab.press("w")
+  expect tab.is_visible("Get walking first, and then stop short.")
+  wait(3s)
+  expect not tab.is_visible("Get walking first, and then stop short.")
+}
+
 test "under six rows, Bruno trembles before he gives way" {
   tab = open_tab("/")
   for _ in 0..2 {
@@ -67,6 +87,7 @@ test "under six rows, Bruno trembles before he gives way" {
   expect marked(tab, "trembling") == ["bruno"] and marked(tab, "fallen").is_empty()
   expect tab.count(css(".costume-bruno.straining")) == 1
   expect tab.texts(css(".scale.overloaded")) == ["443 kg"]
+  expect tab.is_visible("Bruno is trembling! Crouch to share the load.")
   wait(200ms)
   expect marked(tab, "fallen") == ["bruno"]
 }

@@ -1,14 +1,31 @@
 // The game's state, and the loop that moves it on.
 import ./input { Button, Finger, Held, move_for }
 import ./rules/strain { Step, longest_step_ms }
-import ./rules/walk { Walk }
+import ./rules/walk { Event, Walk }
+import ./words
+
+const remark_ms = 2500
 
 pub var walk = Walk(:postie)
 pub var held = Held {}
 
+// The last thing that was worth saying, and when it was said on the walk's clock.
+var latest_remark: (Text, Int)? = none
+
+pub live remark = if @latest_remark is some((text, at_ms))
+    and @walk.elapsed_ms < at_ms + remark_ms {
+  some(text)
+} else {
+  none
+}
+
+fn announce(event: Event) {
+  if words.remark(event, @walk) is some(text) { @latest_remark = (text, @walk.elapsed_ms) }
+}
+
 pub fn press(button: Button, take finger: Finger) {
   @held.buttons[finger] = button
-  if move_for(button) is some(move) { _ = @walk.perform(move) }
+  if move_for(button) is some(move) and @walk.perform(move) is some(event) { announce(event) }
 }
 
 pub fn release(finger: Finger) { _ = @held.buttons.swap_remove(finger) }
@@ -19,7 +36,7 @@ task play {
     now = await next_frame_ms()
     step = Step.of(min(now - last_frame, longest_step_ms)) else continue
     last_frame = now
-    _ = @walk.advance(@held.controls(), step)
+    for event in @walk.advance(@held.controls(), step) { announce(event) }
   }
 }
 

@@ -1,14 +1,3 @@
-.costume-bruno { --suit: #d7372f; --skin: #f0b48c; --hair: #2b1b22; }
-.costume-olga { --suit: #2f74c9; --skin: #f8cfae; --hair: #e9b93f; }
-.costume-tiny { --suit: #2c9a66; --skin: #e7a579; --hair: #b14d1f; }
-.costume-magda { --suit: #8a4cc0; --skin: #c98a5e; --hair: #2b1b22; }
-.costume-kofi { --suit: #f0a11b; --skin: #96603c; --hair: #1d1418; }
-.costume-sven { --suit: #17a2ae; --skin: #f8cfae; --hair: #f3dc8a; }
-.costume-yuki { --suit: #e9558f; --skin: #f3cb9f; --hair: #1d1418; }
-.costume-lola { --suit: #ef6c25; --skin: #b5764c; --hair: #43231a; }
-.costume-remy { --suit: #3b4796; --skin: #efbd98; --hair: #c22f3d; }
-.costume-pip { --suit: #e5332f; --skin: #fad3b4; --hair: #ef7d1e; }
-
 path, circle, ellipse, rect {
   stroke: var(--ink);
   stroke-width: 1.6;

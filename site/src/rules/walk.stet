@@ -13,7 +13,7 @@ import ./visitors { Visitor }
 // A lean that's held pauses after its first beat, so that a tap is just one.
 const first_beat_ms = 450
 const beat_ms = 380
-const ring_interval_ms = 15_000
+pub const ring_interval_ms = 15_000
 
 // The troupe keeps this far from the wall behind it, and opens the front door from as far away.
 const clearance = 110.0

@@ -1,0 +1,37 @@
+.sign {
+  padding: 0.8rem 1rem;
+  border-radius: 0.7rem;
+  background: var(--paper);
+  box-shadow: 0 0 0 2px var(--ink), 0 6px 0 #2a162655;
+}
+
+p, h2 { margin: 0; }
+h2 { font-size: 1.35rem; line-height: 1.2; }
+.hint { margin-top: 0.25rem; line-height: 1.3; }
+
+.room-sign { grid-area: room; }
+.troupe-sign { grid-area: troupe; display: grid; gap: 0.4rem; }
+
+.figures { display: flex; justify-content: space-between; align-items: baseline; font-variant-numeric: tabular-nums; }
+.figures strong { font: 700 1.2rem var(--font-heading); }
+.roster, progress { display: block; width: 100%; }
+.gone { opacity: 0.3; }
+.late strong { color: var(--red); }
+
+.commentary { grid-area: commentary; place-self: end center; text-align: center; }
+
+.commentary p {
+  padding: 0.45rem 1.1rem;
+  border-radius: 1.2rem;
+  background: var(--ink);
+  color: var(--paper);
+  font: 700 1.1rem / 1.25 var(--font-heading);
+}
+
+.commentary .urgent { background: var(--red); }
+
+@media (max-aspect-ratio: 5 / 4), (max-height: 30rem) {
+  .sign { padding: 0.45rem 0.7rem; font-size: 0.85rem; }
+  h2, .figures strong, .commentary p { font-size: 0.95rem; }
+  .hint { margin-top: 0; }
+}

@@ -1,0 +1,72 @@
+// The signs around the stage: where the troupe is, who is aboard, and how long the visitor has
+// waited.
+import ./art/figure { Head }
+import ./rules/acrobats { Acrobat }
+import ./rules/walk { Walk }
+import ./words
+
+pub view RoomSign(walk: Walk) {
+  count = walk.visitor.doorway_count()
+
+  <section class="sign room-sign">
+    <p class="overline">
+      if walk.rooms_passed < count {
+        "Doorway {walk.rooms_passed + 1} of {count}"
+      } else {
+        "Nearly there"
+      }
+    </p>
+    <h2>{walk.room().title}</h2>
+    <p class="hint">{walk.room().hint}</p>
+  </section>
+}
+
+pub view TroupeSign(walk: Walk) {
+  live aboard = walk.pyramid.aboard()
+  patience_ms = walk.visitor.patience_seconds * 1000
+
+  <section class="sign troupe-sign">
+    <div>
+      <p class="figures aboard">
+        <strong>"{@aboard.size} aboard"</strong>" "<span>"{@aboard.sum(one => one.kilos)} kg"</span>
+      </p>
+      <Roster aboard={@aboard}/>
+    </div>
+    <div class.late={walk.elapsed_ms > patience_ms}>
+      <p class="figures" role="timer">
+        <strong>{words.clock(walk.elapsed_ms)}</strong>" "
+        <span>"of {words.clock(patience_ms)}"</span>
+      </p>
+      <progress
+        aria-label="The visitor’s patience"
+        max={patience_ms}
+        value={max(patience_ms - walk.elapsed_ms, 0)}
+      ></progress>
+    </div>
+  </section>
+}
+
+view Roster(aboard: [Acrobat]) {
+  <svg class="roster" viewBox="-17 -101 340 39" aria-hidden="true">
+    for i, acrobat in Acrobat.all key i {
+      <g
+        class="costume-{acrobat.name}"
+        class.gone={not aboard.has(acrobat)}
+        transform="translate({i * 34} 0)"
+      >
+        <Head acrobat={acrobat} mood={if aboard.has(acrobat) { :proud } else { :dazed }}/>
+      </g>
+    }
+  </svg>
+}
+
+// A warning matters more than whatever has just happened.
+pub view Commentary(warning: Text?, remark: Text?) {
+  <div class="commentary" role="status">
+    if warning is some(text) {
+      <p class="urgent">{text}</p>
+    } else if remark is some(text) {
+      <p>{text}</p>
+    }
+  </div>
+}
