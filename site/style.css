@@ -10,6 +10,8 @@
   --font-heading: "Iowan Old Style", "Palatino Linotype", Palatino, Georgia, serif;
 }
 
+h1, h2, h3 { font-family: var(--font-heading); font-weight: 700; }
+
 main { height: 100dvh; overflow: hidden; background: var(--ink); color: var(--ink); }
 .scene { display: block; width: 100%; height: 100%; min-height: 0; }
 
@@ -26,6 +28,7 @@ main { height: 100dvh; overflow: hidden; background: var(--ink); color: var(--in
   --side: clamp(11rem, 50vw - 40vh, 19rem);
 
   position: relative;
+  height: 100%;
   display: grid;
   grid-template:
     "room  .          troupe" auto
@@ -39,6 +42,12 @@ main { height: 100dvh; overflow: hidden; background: var(--ink); color: var(--in
 
 .walking > * { position: relative; }
 .walking > .scene { position: absolute; inset: 0; }
+
+.tools { grid-area: tools; display: flex; justify-content: end; gap: 0.5rem; }
+.tools button { border: 2px solid var(--ink); background: var(--paper); color: var(--ink); }
+
+.interval { width: min(20rem, 90vw); background: var(--paper); text-align: center; }
+.interval[open] { display: grid; gap: 0.7rem; }
 
 /* In a tall one, the signs go above the stage and the controls below it. */
 @media (max-aspect-ratio: 5 / 4) {

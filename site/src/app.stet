@@ -1,26 +1,64 @@
 // Somebody Get the Door: walk a human pyramid through a house to answer the bell.
+import icons { Icon }
+import widgets/dialog
 import ./game
 import ./input { button_for }
+import ./pads { Pads }
 import ./signs { Commentary, RoomSign, TroupeSign }
 import ./stage { Stage }
 import ./words
 
 fn key_down(event: KeyEvent) {
-  if event.ctrl or event.meta or event.alt { return }
+  if game.phase != :walking { return }
+
+  // Those are the browser's shortcuts, and a Mac reports no key that's let go while ⌘ is down.
+  if event.ctrl or event.meta or event.alt { return game.release_all() }
+  if event.key == "Escape" {
+    event.prevent_default()
+    return game.pause()
+  }
+
   button = button_for(event.code) else return
   event.prevent_default()
-  if not event.repeat { game.press(button, :key(event.code)) }
+  if event.repeat {
+    game.hold(button, :key(event.code))
+  } else {
+    game.press(button, :key(event.code))
+  }
+}
+
+// Some browsers press the focused button when Space is let go.
+fn key_up(event: KeyEvent) {
+  if game.phase == :walking and event.code == "Space" { event.prevent_default() }
+  game.release(:key(event.code))
 }
 
 view Page() {
-  <main
-    class="light walking"
-    on.keydown={key_down(event)}
-    on.keyup={game.release(:key(event.code))}
-  >
+  <main class="light" on.keydown={key_down(event)} on.keyup={key_up(event)}>
+    <Walking/>
+  </main>
+}
+
+view Walking() {
+  <div class="walking">
     <Stage walk={game.walk}/>
     <RoomSign walk={game.walk}/>
     <TroupeSign walk={game.walk}/>
+    <div class="tools">
+      <button class="icon" aria-label="Pause" title="Pause (Esc)" on.click={game.pause()}>
+        <Icon name={icons.pause}/>
+      </button>
+    </div>
     <Commentary warning={words.warning(game.walk)} remark={game.remark}/>
-  </main>
+    <Pads/>
+  </div>
+  if game.phase == :paused { <Interval/> }
+}
+
+view Interval() {
+  <dialog.Dialog class="interval" aria-label="Paused" on.close={game.resume()}>
+    <h2>"Hold it right there"</h2>
+    <button class="primary" autofocus on.click={game.resume()}>"Carry on"</button>
+    <button on.click={game.start(game.walk.visitor)}>"Start over"</button>
+  </dialog.Dialog>
 }

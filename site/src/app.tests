@@ -1,4 +1,4 @@
-import test_tabs { BrowserTab, css, open_tab, wait }
+import test_tabs { BrowserTab, css, open_blank_tab, open_tab, wait }
 import ./rules/acrobats { Acrobat }
 
 with test_tabs
@@ -90,4 +90,65 @@ test "under six rows, Bruno trembles before he gives way" {
   expect tab.is_visible("Bruno is trembling! Crouch to share the load.")
   wait(200ms)
   expect marked(tab, "fallen") == ["bruno"]
+}
+
+fn time_shown(tab: BrowserTab) -> Text { tab.texts(css("[role=timer] strong")).join("") }
+
+test "two thumbs can walk and stop short, and a cancelled touch lets go" {
+  tab = open_blank_tab()
+  tab.add_touch_screen()
+  tab.visit("/")
+  tab.finger_down("Walk", 10.0, 10.0)
+  wait(400ms)
+  tab.finger_down("Stop short", 10.0, 10.0, finger: 2)
+  tab.finger_up(finger: 2)
+  expect spot(tab, "pip") == "0, -280" and tab.count(css(".down")) == 1
+  tab.cancel_touch()
+  expect tab.count(css(".down")) == 0
+}
+
+test "a button is let go even if the mouse has slid off it" {
+  tab = open_tab("/")
+  tab.point_at("Walk", 10.0, 10.0)
+  tab.pointer_down()
+  tab.point_at(css(".room-sign"), 20.0, 20.0)
+  expect tab.count(css(".down")) == 1
+  tab.pointer_up()
+  expect tab.count(css(".down")) == 0
+}
+
+test "a key that repeats crouches only once" {
+  tab = open_tab("/")
+  tab.key_down("s")
+  tab.key_repeat("s")
+  expect tab.count(css(".scale")) == 5
+}
+
+test "a pause stops the clock and lets go of the keys" {
+  tab = open_tab("/")
+  tab.key_down("up")
+  wait(1100ms)
+  tab.press("escape")
+  wait(10s)
+  tab.press("s")
+  expect time_shown(tab) == "0:01" and tab.count(css(".scale")) == 4
+  tab.click("Carry on")
+  wait(4s)
+  expect time_shown(tab) == "0:05" and tab.is_visible("Doorway 1 of 5")
+}
+
+test "leaving the tab pauses the walk" {
+  tab = open_tab("/")
+  tab.hide()
+  tab.show()
+  expect tab.is_visible("Carry on")
+}
+
+test "starting over puts everyone back" {
+  tab = open_tab("/")
+  hold(tab, "up", 3200ms)
+  tab.click("Pause")
+  tab.click("Start over")
+  expect tab.texts(css(".figures")) == ["10 aboard 690 kg", "0:00 of 1:00"]
+  expect marked(tab, "fallen").is_empty() and not tab.is_visible("Tiny didn’t fit.")
 }

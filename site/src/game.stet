@@ -1,11 +1,15 @@
 // The game's state, and the loop that moves it on.
 import ./input { Button, Finger, Held, move_for }
 import ./rules/strain { Step, longest_step_ms }
+import ./rules/visitors { Visitor }
 import ./rules/walk { Event, Walk }
 import ./words
 
 const remark_ms = 2500
 
+pub type Phase = walking | paused
+
+pub var phase = Phase.walking
 pub var walk = Walk(:postie)
 pub var held = Held {}
 
@@ -24,13 +28,43 @@ fn announce(event: Event) {
 }
 
 pub fn press(button: Button, take finger: Finger) {
-  @held.buttons[finger] = button
+  if @phase != :walking { return }
+  hold(button, finger)
   if move_for(button) is some(move) and @walk.perform(move) is some(event) { announce(event) }
 }
 
+pub fn hold(button: Button, take finger: Finger) { @held.buttons[finger] = button }
+
 pub fn release(finger: Finger) { _ = @held.buttons.swap_remove(finger) }
 
+pub fn release_all() { @held = Held {} }
+
+pub fn pause() {
+  release_all()
+  if @phase == :walking { @phase = :paused }
+}
+
+pub fn resume() { @phase = :walking }
+
+pub fn start(visitor: Visitor) {
+  @walk = Walk(visitor)
+  @latest_remark = none
+  release_all()
+  @phase = :walking
+}
+
+// A key that's let go in another window is never reported, and nobody should fall while the player
+// is away.
+task pause_when_away {
+  loop {
+    await Window.wait_for(["blur"])
+    pause()
+  }
+}
+
 task play {
+  run while @phase == :walking
+
   var last_frame = await next_frame_ms()
   loop {
     now = await next_frame_ms()

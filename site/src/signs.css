@@ -35,3 +35,9 @@ h2 { font-size: 1.35rem; line-height: 1.2; }
   h2, .figures strong, .commentary p { font-size: 0.95rem; }
   .hint { margin-top: 0; }
 }
+
+/* A phone on its side has no room under the troupe. */
+@media (min-aspect-ratio: 5 / 4) and (max-height: 30rem) {
+  .commentary { grid-area: 1 / 2; align-self: start; }
+  .commentary p { padding: 0.2rem 0.7rem; font-size: 0.8rem; }
+}
