@@ -62,6 +62,33 @@ main { height: 100dvh; overflow: hidden; background: var(--ink); color: var(--in
   }
 }
 
+/* The first screen and the last are a circus poster beside a picture. */
+.bill { display: grid; grid-template: 100% / clamp(20rem, 36vw, 31rem) 1fr; height: 100%; }
+
+.poster {
+  display: grid;
+  align-content: safe center;
+  gap: 1.1rem;
+  overflow-y: auto;
+  padding: 2.4rem clamp(1.2rem, 2.8vw, 2.6rem);
+  border: 0.8rem solid;
+  border-image: repeating-linear-gradient(135deg, var(--red) 0 1rem, var(--paper) 0 2rem) 14;
+  outline: 2px solid var(--ink);
+  outline-offset: -0.9rem;
+  background: var(--paper);
+  text-align: center;
+}
+
+.poster p { margin: 0; }
+.poster hgroup p { color: inherit; }
+.poster hgroup .overline { color: var(--red); font-size: 0.8rem; }
+.poster h1 { margin: 0.4rem 0; font-size: clamp(2rem, 3.9vw, 3.4rem); line-height: 1; }
+
+@media (max-aspect-ratio: 1) {
+  .bill { grid-template: min(100vw, 44%) minmax(0, 1fr) / 100%; }
+  .poster { order: 1; gap: 0.8rem; padding: 1.1rem; }
+}
+
 .room-studio { --wall: #3f8f92; --panel: #276068; --floor: #d9a066; }
 .room-attic { --wall: #c98f58; --panel: #8a5634; --floor: #b7855c; }
 .room-linen_room { --wall: #8ea6dc; --panel: #5a6cae; --floor: #e6dac6; }

@@ -1,6 +1,7 @@
 // Somebody Get the Door: walk a human pyramid through a house to answer the bell.
 import icons { Icon }
 import widgets/dialog
+import ./finale { Finale }
 import ./game
 import ./input { button_for }
 import ./pads { Pads }
@@ -35,7 +36,10 @@ fn key_up(event: KeyEvent) {
 
 view Page() {
   <main class="light" on.keydown={key_down(event)} on.keyup={key_up(event)}>
-    <Walking/>
+    match game.phase {
+      :walking | :paused => <Walking/>
+      :answered => <Finale walk={game.walk}/>
+    }
   </main>
 }
 

@@ -1,14 +1,7 @@
 import test_tabs { BrowserTab, css, open_blank_tab, open_tab, wait }
-import ./rules/acrobats { Acrobat }
+import ./player { hold, marked, spot }
 
 with test_tabs
-
-// Where an acrobat is drawn within the pyramid.
-fn spot(tab: BrowserTab, name: Str) -> Text {
-  style = tab.attribute(css("[data-acrobat={name}]"), "style") else panic("{name} isn't aboard")
-  (_, numbers) = style.cut('(')
-  (numbers else "").cut(')').0.replace("px", "")
-}
 
 test "A and D lean, S crouches, and W stacks higher after a few steps" {
   tab = open_tab("/")
@@ -23,17 +16,6 @@ test "A and D lean, S crouches, and W stacks higher after a few steps" {
   wait(300ms)
   tab.press("w")
   expect spot(tab, "pip") == "0, -210"
-}
-
-fn hold(tab: BrowserTab, key: Str, time: Duration) {
-  tab.key_down(key)
-  wait(time)
-  tab.key_up(key)
-}
-
-// The acrobats who have a mark of this kind: "misfit", "trembling" or "fallen".
-fn marked(tab: BrowserTab, mark: Str) -> List<Text> {
-  Acrobat.all.map(one => "{one.name}").filter(name => tab.count(css("[data-{mark}={name}]")) > 0)
 }
 
 test "the scales show what each of the bottom row bears, from left to right" {

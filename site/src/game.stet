@@ -7,7 +7,7 @@ import ./words
 
 const remark_ms = 2500
 
-pub type Phase = walking | paused
+pub type Phase = walking | paused | answered
 
 pub var phase = Phase.walking
 pub var walk = Walk(:postie)
@@ -24,6 +24,7 @@ pub live remark = if @latest_remark is some((text, at_ms))
 }
 
 fn announce(event: Event) {
+  if event == :arrived { @phase = :answered }
   if words.remark(event, @walk) is some(text) { @latest_remark = (text, @walk.elapsed_ms) }
 }
 

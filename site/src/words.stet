@@ -1,7 +1,9 @@
 // How the game puts things into words.
 import ./rules/acrobats { Acrobat }
+import ./rules/house { Room }
+import ./rules/verdict { Score, Shape }
 import ./rules/visitors { Visitor }
-import ./rules/walk { Event, Walk, ring_interval_ms }
+import ./rules/walk { Event, Fall, Walk, ring_interval_ms }
 
 pub fn clock(ms: Int) -> Text { "{ms / 60_000}:{(ms / 1000 % 60).zero_pad(2)}" }
 
@@ -61,4 +63,46 @@ pub fn warning(walk: Walk) -> Text? {
   trembling = walk.pyramid.aboard().filter(one => walk.strain.is_trembling(one))
   if trembling.is_empty() { return none }
   "{names(trembling)} {if trembling.size == 1 { "is" } else { "are" }} trembling! Crouch to share the load."
+}
+
+pub fn greeting(visitor: Visitor, score: Score) -> Text {
+  is_whole = score.earns(:everyone, visitor)
+  is_late = not score.earns(:punctual, visitor)
+  first_words(visitor, is_whole, is_late)
+}
+
+table first_words(visitor: Visitor, is_whole: Bool, is_late: Bool) -> Str {
+  :postie     | _     | true  => "I’d already filled in the card."
+  :postie     | true  | false => "I only need one of you to sign."
+  :postie     | false | false => "The label says ten of you."
+  :neighbor   | _     | true  => "I have aged on this step."
+  :neighbor   | true  | false => "I came to complain, and I’ve forgotten what about."
+  :neighbor   | false | false => "So that’s what the thumping was."
+  :impresario | _     | true  => "You have made me miss my train."
+  :impresario | true  | false => "You open on Saturday!"
+  :impresario | false | false => "I was promised ten."
+}
+
+pub table review(shape: Shape) -> Str {
+  :soloist       => "And do you live here alone?"
+  :queue         => "Is this the line for something?"
+  :landslide     => "Should I be standing here?"
+  :leaning_tower => "I saw one like it in Pisa."
+  :great_pyramid => "The pharaohs needed twenty years for that."
+  :small_pyramid => "It’s smaller than on the postcards."
+  :hedge         => "You could do with a trim."
+  :chimney       => "Which floor should I speak to?"
+  :haystack      => "Is there a needle in there?"
+}
+
+// Says who was lost in each room, in the order of the walk.
+pub fn left_behind(falls: [Fall]) -> Text {
+  var by_room = Map<Room, List<Acrobat>>()
+  for fall in falls { by_room.get_or_insert(fall.room, []).push(fall.acrobat) }
+
+  parts = by_room.map((room, lost) => {
+    "{names(lost)} {if room is :stairs | :landing { "on" } else { "in" }} {room.title.lower_ascii()}"
+  })
+
+  "Left behind: {parts.join("; ")}."
 }

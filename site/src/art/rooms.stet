@@ -1,6 +1,7 @@
 // The inside of the house: each room's floor and side walls, and the wall with its doorway.
 import ../rules/house { Room, ceiling, half_width }
 import ./camera { Camera, Span, bay_length, bays, floor_level, path_of, stairs_height }
+import ./doorstep { FrontDoor }
 import ./furniture { Furniture }
 
 const panel_height = 105.0
@@ -101,5 +102,6 @@ pub view EndWall(room: Room, gloom: F64) {
     <path class="frame" d={@opening}/>
     <path class="jamb" d={@opening}/>
   </g>
+  if room == :hall { <FrontDoor/> }
   for i, obstacle in @doorway.obstacles key i { <Furniture obstacle={obstacle}/> }
 }

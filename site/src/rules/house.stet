@@ -80,7 +80,7 @@ pub fn Room.doorway(self) -> Doorway {
       opening: plain(-170.0, 200.0, 335.0),
       obstacles: [placed(:piano, 46.0, 200.0, 0.0, 66.0)],
     }
-    // The front door opens wide enough for any shape.
-    :hall => Doorway { opening: plain(-half_width, half_width, ceiling) }
+    // The troupe stops short of the front door, so nobody has to fit it.
+    :hall => Doorway { opening: plain(-270.0, 270.0, 470.0) }
   }
 }

@@ -1,0 +1,20 @@
+h1:focus { outline: none; }
+.tally { font-size: 1.1rem; }
+
+blockquote {
+  margin: 0;
+  padding: 1rem 0;
+  border: solid var(--ink);
+  border-width: 1px 0;
+  color: inherit;
+  font: italic 1.25rem / 1.35 var(--font-heading);
+}
+
+.stars { display: grid; grid-template-columns: repeat(3, 1fr); gap: 0.75rem; margin: 0; padding: 0; }
+.stars li { display: grid; justify-items: center; align-content: start; gap: 0.3rem; margin: 0; color: #6f5d63; line-height: 1.2; }
+.stars :global(svg) { width: 2.8rem; height: 2.8rem; stroke-width: 1.1; }
+.stars .earned { color: inherit; font-weight: 700; }
+.earned :global(svg) { fill: var(--gold); }
+
+.lost { color: #6f5d63; }
+.choices { display: flex; flex-wrap: wrap; justify-content: center; gap: 0.6rem; }

@@ -1,0 +1,31 @@
+import test_tabs { css, open_tab }
+import ./player { hold, reach_the_hall, spot, walk_to }
+import ./rules/acrobats { Acrobat }
+
+with test_tabs
+
+test "following the hints brings all ten to the door, in the shape that they arrive in" {
+  set_time_limit(120s)
+  tab = open_tab("/")
+  tab.set_frame_rate(20)
+  reach_the_hall(tab)
+  shape = Acrobat.all.map(one => spot(tab, one.name))
+  walk_to(tab, "The Leaning Tower")
+  expect Acrobat.all.map(one => spot(tab, one.name)) == shape
+  expect tab.has_text(css(".tally"), "10 of 10 aboard") and tab.count(css(".earned")) == 3
+  expect tab.count(css(".lost")) == 0
+}
+
+test "charging straight ahead leaves a trail, and the visitor sees only who is left" {
+  set_time_limit(120s)
+  tab = open_tab("/")
+  tab.set_frame_rate(20)
+  hold(tab, "up", 25s)
+  expect tab.texts(css(".tally")) == ["3 of 10 aboard, in 0:19"]
+  expect tab.texts(css(".lost")) == [
+    "Left behind: Tiny in the rehearsal room; Pip in the attic; "
+      + "Olga, Magda, Yuki and Remy in the linen room; Lola on the landing.",
+  ]
+  expect tab.count(css(".rider")) == 3
+  expect tab.texts(css(".earned")) == ["Won: Answered in time"]
+}

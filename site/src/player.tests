@@ -1,0 +1,58 @@
+// What the page tests share: a player's hands and eyes.
+import test_tabs { BrowserTab, becomes_true, css, wait }
+import ./rules/acrobats { Acrobat }
+
+// Where an acrobat is drawn within the pyramid.
+pub fn spot(tab: BrowserTab, name: Str) -> Text {
+  style = tab.attribute(css("[data-acrobat={name}]"), "style") else panic("{name} isn't aboard")
+  (_, numbers) = style.cut('(')
+  (numbers else "").cut(')').0.replace("px", "")
+}
+
+pub fn hold(tab: BrowserTab, key: Str, time: Duration) {
+  tab.key_down(key)
+  wait(time)
+  tab.key_up(key)
+}
+
+// The acrobats who have a mark of this kind: "misfit", "trembling" or "fallen".
+pub fn marked(tab: BrowserTab, mark: Str) -> List<Text> {
+  Acrobat.all.map(one => "{one.name}").filter(name => tab.count(css("[data-{mark}={name}]")) > 0)
+}
+
+pub fn tap_keys(tab: BrowserTab, keys: Str) {
+  for key in keys.words() { tab.press(key) }
+}
+
+// Walks until the sign says that the troupe is in this room.
+pub fn walk_to(tab: BrowserTab, room: Str) {
+  tab.key_down("up")
+  expect becomes_true(6s, () => tab.is_visible(room))
+  tab.key_up("up")
+}
+
+pub fn stop_short(tab: BrowserTab) {
+  hold(tab, "up", 400ms)
+  tab.press("w")
+  wait(300ms)
+}
+
+// Follows the hints on the way to the postie, as far as the front hall.
+pub fn reach_the_hall(tab: BrowserTab) {
+  hold(tab, "right", 500ms)
+  walk_to(tab, "The attic")
+  tab.press("s")
+  hold(tab, "left", 800ms)
+  walk_to(tab, "The linen room")
+  for _ in 0..2 { stop_short(tab) }
+  hold(tab, "left", 250ms)
+  walk_to(tab, "The landing")
+  tap_keys(tab, "s d d")
+  hold(tab, "right", 750ms)
+  walk_to(tab, "The stairs")
+  tab.press("s")
+  stop_short(tab)
+  tap_keys(tab, "a a a")
+  hold(tab, "left", 200ms)
+  walk_to(tab, "The front hall")
+}
