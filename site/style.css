@@ -85,8 +85,9 @@ main { height: 100dvh; overflow: hidden; background: var(--ink); color: var(--in
 .poster h1 { margin: 0.4rem 0; font-size: clamp(2rem, 3.9vw, 3.4rem); line-height: 1; }
 
 @media (max-aspect-ratio: 1) {
-  .bill { grid-template: min(100vw, 44%) minmax(0, 1fr) / 100%; }
-  .poster { order: 1; gap: 0.8rem; padding: 1.1rem; }
+  .bill { grid-template: minmax(30%, 1fr) minmax(0, auto) / 100%; }
+  .poster { order: 1; gap: 0.6rem; padding: 0.9rem; }
+  .poster h1 { margin: 0.2rem 0; font-size: min(7.6vw, 3rem); }
 }
 
 .room-studio { --wall: #3f8f92; --panel: #276068; --floor: #d9a066; }

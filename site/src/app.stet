@@ -6,7 +6,8 @@ import ./game
 import ./input { button_for }
 import ./pads { Pads }
 import ./signs { Commentary, RoomSign, TroupeSign }
-import ./stage { Stage }
+import ./stage { Performers, Stage }
+import ./title { Title }
 import ./words
 
 fn key_down(event: KeyEvent) {
@@ -37,6 +38,7 @@ fn key_up(event: KeyEvent) {
 view Page() {
   <main class="light" on.keydown={key_down(event)} on.keyup={key_up(event)}>
     match game.phase {
+      :rehearsing => <Title/>
       :walking | :paused => <Walking/>
       :answered => <Finale walk={game.walk}/>
     }
@@ -45,7 +47,7 @@ view Page() {
 
 view Walking() {
   <div class="walking">
-    <Stage walk={game.walk}/>
+    <Stage walk={game.walk}><Performers walk={game.walk}/></Stage>
     <RoomSign walk={game.walk}/>
     <TroupeSign walk={game.walk}/>
     <div class="tools">
@@ -64,5 +66,6 @@ view Interval() {
     <h2>"Hold it right there"</h2>
     <button class="primary" autofocus on.click={game.resume()}>"Carry on"</button>
     <button on.click={game.start(game.walk.visitor)}>"Start over"</button>
+    <button on.click={game.go_upstairs()}>"Back upstairs"</button>
   </dialog.Dialog>
 }

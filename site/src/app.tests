@@ -1,10 +1,10 @@
-import test_tabs { BrowserTab, css, open_blank_tab, open_tab, wait }
-import ./player { hold, marked, spot }
+import test_tabs { BrowserTab, css, open_blank_tab, wait }
+import ./player { hold, marked, set_off, spot }
 
 with test_tabs
 
 test "A and D lean, S crouches, and W stacks higher after a few steps" {
-  tab = open_tab("/")
+  tab = set_off()
   expect spot(tab, "pip") == "0, -210" and spot(tab, "bruno") == "-30, 0"
   tab.press("d")
   expect spot(tab, "pip") == "60, -210"
@@ -19,12 +19,12 @@ test "A and D lean, S crouches, and W stacks higher after a few steps" {
 }
 
 test "the scales show what each of the bottom row bears, from left to right" {
-  tab = open_tab("/")
+  tab = set_off()
   expect tab.texts(css(".scale")) == ["139 kg", "220 kg", "207 kg", "124 kg"]
 }
 
 test "those who wouldn't fit are marked, and the outline is solid once all would" {
-  tab = open_tab("/")
+  tab = set_off()
   expect marked(tab, "misfit") == ["tiny"]
   expect tab.count(css(".guide.fits")) == 0
   hold(tab, "right", 600ms)
@@ -32,14 +32,14 @@ test "those who wouldn't fit are marked, and the outline is solid once all would
 }
 
 test "the doorway knocks off just those who were marked" {
-  tab = open_tab("/")
+  tab = set_off()
   warned = marked(tab, "misfit")
   hold(tab, "up", 3200ms)
   expect marked(tab, "fallen") == warned and tab.count(css(".rider")) == 10 - warned.size
 }
 
 test "the signs follow the walk, and the scales still add up to those who are left" {
-  tab = open_tab("/")
+  tab = set_off()
   expect tab.is_visible("Doorway 1 of 5") and tab.is_visible("The rehearsal room")
   expect tab.texts(css(".figures")) == ["10 aboard 690 kg", "0:00 of 1:00"]
   hold(tab, "up", 3200ms)
@@ -51,7 +51,7 @@ test "the signs follow the walk, and the scales still add up to those who are le
 }
 
 test "a stop from a standstill is explained, for a moment" {
-  tab = open_tab("/")
+  tab = set_off()
   tab.press("w")
   expect tab.is_visible("Get walking first, and then stop short.")
   wait(3s)
@@ -59,7 +59,7 @@ test "a stop from a standstill is explained, for a moment" {
 }
 
 test "under six rows, Bruno trembles before he gives way" {
-  tab = open_tab("/")
+  tab = set_off()
   for _ in 0..2 {
     hold(tab, "up", 500ms)
     tab.press("space")
@@ -80,6 +80,7 @@ test "two thumbs can walk and stop short, and a cancelled touch lets go" {
   tab = open_blank_tab()
   tab.add_touch_screen()
   tab.visit("/")
+  tab.tap("The postie")
   tab.finger_down("Walk", 10.0, 10.0)
   wait(400ms)
   tab.finger_down("Stop short", 10.0, 10.0, finger: 2)
@@ -90,7 +91,7 @@ test "two thumbs can walk and stop short, and a cancelled touch lets go" {
 }
 
 test "a button is let go even if the mouse has slid off it" {
-  tab = open_tab("/")
+  tab = set_off()
   tab.point_at("Walk", 10.0, 10.0)
   tab.pointer_down()
   tab.point_at(css(".room-sign"), 20.0, 20.0)
@@ -100,14 +101,14 @@ test "a button is let go even if the mouse has slid off it" {
 }
 
 test "a key that repeats crouches only once" {
-  tab = open_tab("/")
+  tab = set_off()
   tab.key_down("s")
   tab.key_repeat("s")
   expect tab.count(css(".scale")) == 5
 }
 
 test "a pause stops the clock and lets go of the keys" {
-  tab = open_tab("/")
+  tab = set_off()
   tab.key_down("up")
   wait(1100ms)
   tab.press("escape")
@@ -120,14 +121,14 @@ test "a pause stops the clock and lets go of the keys" {
 }
 
 test "leaving the tab pauses the walk" {
-  tab = open_tab("/")
+  tab = set_off()
   tab.hide()
   tab.show()
   expect tab.is_visible("Carry on")
 }
 
 test "starting over puts everyone back" {
-  tab = open_tab("/")
+  tab = set_off()
   hold(tab, "up", 3200ms)
   tab.click("Pause")
   tab.click("Start over")

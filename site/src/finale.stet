@@ -2,13 +2,13 @@
 import icons { Icon }
 import ./art/doorstep { Doorstep }
 import ./game
-import ./rules/verdict { Score, Star, shape_of }
+import ./rules/verdict { Star, shape_of }
 import ./rules/walk { Walk }
 import ./words
 
 pub view Finale(walk: Walk) {
   live shape = shape_of(walk.pyramid)
-  live score = Score { aboard: walk.pyramid.places.size, ms: walk.elapsed_ms }
+  live score = walk.score()
 
   <div class="bill">
     <section class="poster">
@@ -16,6 +16,7 @@ pub view Finale(walk: Walk) {
         <p class="overline">"{walk.visitor.title} beholds"</p>
         <h1 tabindex="-1" autofocus>{@shape.title}</h1>
         <p class="tally">"{@score.aboard} of 10 aboard, in {words.clock(@score.ms)}"</p>
+        if game.is_new_best { <p class="overline">"Your best yet"</p> }
       </hgroup>
       <blockquote>"“{words.greeting(walk.visitor, @score)} {words.review(@shape)}”"</blockquote>
       <ul class="stars">
@@ -32,7 +33,11 @@ pub view Finale(walk: Walk) {
       </ul>
       if not walk.falls.is_empty() { <p class="lost">{words.left_behind(walk.falls)}</p> }
       <div class="choices">
-        <button class="primary" on.click={game.start(walk.visitor)}>"Once more"</button>
+        if walk.visitor.next() is some(next) {
+          <button class="primary" on.click={game.start(next)}>"Next visitor"</button>
+        }
+        <button on.click={game.start(walk.visitor)}>"Once more"</button>
+        <button on.click={game.go_upstairs()}>"Back upstairs"</button>
       </div>
     </section>
     <Doorstep

@@ -1,12 +1,12 @@
-import test_tabs { css, open_tab }
-import ./player { hold, reach_the_hall, spot, walk_to }
+import test_tabs { css, wait }
+import ./player { hold, reach_the_hall, set_off, spot, walk_to }
 import ./rules/acrobats { Acrobat }
 
 with test_tabs
 
 test "following the hints brings all ten to the door, in the shape that they arrive in" {
   set_time_limit(120s)
-  tab = open_tab("/")
+  tab = set_off()
   tab.set_frame_rate(20)
   reach_the_hall(tab)
   shape = Acrobat.all.map(one => spot(tab, one.name))
@@ -18,7 +18,7 @@ test "following the hints brings all ten to the door, in the shape that they arr
 
 test "charging straight ahead leaves a trail, and the visitor sees only who is left" {
   set_time_limit(120s)
-  tab = open_tab("/")
+  tab = set_off()
   tab.set_frame_rate(20)
   hold(tab, "up", 25s)
   expect tab.texts(css(".tally")) == ["3 of 10 aboard, in 0:19"]
@@ -28,4 +28,21 @@ test "charging straight ahead leaves a trail, and the visitor sees only who is l
   ]
   expect tab.count(css(".rider")) == 3
   expect tab.texts(css(".earned")) == ["Won: Answered in time"]
+}
+
+test "the best score is kept, and a worse one doesn't replace it" {
+  set_time_limit(120s)
+  tab = set_off()
+  tab.set_frame_rate(20)
+  hold(tab, "up", 20s)
+  expect tab.is_visible("Your best yet")
+  tab.click("Once more")
+  wait(2s)
+  hold(tab, "up", 20s)
+  expect tab.texts(css(".tally")) == ["3 of 10 aboard, in 0:21"]
+    and not tab.is_visible("Your best yet")
+  tab.click("Next visitor")
+  expect tab.is_visible("Doorway 1 of 7")
+  tab.reload()
+  expect tab.texts(css(".record")) == ["Best: 3 aboard in 0:19", "7 doorways", "9 doorways"]
 }

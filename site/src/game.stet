@@ -1,5 +1,7 @@
 // The game's state, and the loop that moves it on.
+import storage
 import ./input { Button, Finger, Held, move_for }
+import ./rules/records { Records }
 import ./rules/strain { Step, longest_step_ms }
 import ./rules/visitors { Visitor }
 import ./rules/walk { Event, Walk }
@@ -7,11 +9,15 @@ import ./words
 
 const remark_ms = 2500
 
-pub type Phase = walking | paused | answered
+pub type Phase = rehearsing | walking | paused | answered
 
-pub var phase = Phase.walking
+pub var phase = Phase.rehearsing
 pub var walk = Walk(:postie)
 pub var held = Held {}
+
+live saved = storage.slot("records", Records {})
+pub live records = @saved.value
+pub var is_new_best = false
 
 // The last thing that was worth saying, and when it was said on the walk's clock.
 var latest_remark: (Text, Int)? = none
@@ -24,7 +30,7 @@ pub live remark = if @latest_remark is some((text, at_ms))
 }
 
 fn announce(event: Event) {
-  if event == :arrived { @phase = :answered }
+  if event == :arrived { answer_the_door() }
   if words.remark(event, @walk) is some(text) { @latest_remark = (text, @walk.elapsed_ms) }
 }
 
@@ -52,6 +58,18 @@ pub fn start(visitor: Visitor) {
   @latest_remark = none
   release_all()
   @phase = :walking
+}
+
+pub fn go_upstairs() {
+  @walk = Walk(:postie)
+  @phase = :rehearsing
+}
+
+fn answer_the_door() {
+  (score, visitor) = (@walk.score(), @walk.visitor)
+  @is_new_best = @records.is_beaten_by(score, visitor)
+  @phase = :answered
+  @saved.change(it => it.enter(score, visitor))
 }
 
 // A key that's let go in another window is never reported, and nobody should fall while the player

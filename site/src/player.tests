@@ -1,6 +1,13 @@
 // What the page tests share: a player's hands and eyes.
-import test_tabs { BrowserTab, becomes_true, css, wait }
+import test_tabs { BrowserTab, becomes_true, css, open_tab, wait }
 import ./rules/acrobats { Acrobat }
+
+// Opens the page, and sets off to answer the postie.
+pub fn set_off() -> BrowserTab {
+  tab = open_tab("/")
+  tab.click("The postie")
+  tab
+}
 
 // Where an acrobat is drawn within the pyramid.
 pub fn spot(tab: BrowserTab, name: Str) -> Text {

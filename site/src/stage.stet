@@ -19,7 +19,8 @@ fn mood(walk: Walk, misfits: [Acrobat], acrobat: Acrobat) -> Mood {
   if misfits.has(acrobat) { :worried } else { :proud }
 }
 
-pub view Stage(walk: Walk) {
+// The children are drawn where the troupe stands.
+pub view Stage(walk: Walk, children: view()) {
   live route = walk.visitor.route()
   live camera = Camera.following(@route, walk.gait.distance)
   here = walk.rooms_passed
@@ -37,7 +38,7 @@ pub view Stage(walk: Walk) {
     <g class="room-{behind.name}">
       <Interior camera={@camera} route={@route} room={behind} index={here - 1}/>
     </g>
-    <g transform="translate(0 {@camera.jolt.to_fixed(1)})"><Performers walk={walk}/></g>
+    <g transform="translate(0 {@camera.jolt.to_fixed(1)})">children()</g>
     past = walk.gait.distance - F64(here) * room_length
     if here > 0 and past < fade_distance {
       <g class="room-{behind.name}" opacity={(1.0 - past / fade_distance).to_fixed(2)}>
@@ -50,7 +51,7 @@ pub view Stage(walk: Walk) {
   </svg>
 }
 
-view Performers(walk: Walk) {
+pub view Performers(walk: Walk) {
   live room = walk.room()
   live doorway = @room.doorway()
   live misfits = walk.misfits()

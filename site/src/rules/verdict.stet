@@ -54,7 +54,7 @@ pub table Star | title: Str {
   punctual     | "Answered in time"
 }
 
-pub data Score { aboard: Int, ms: Int }
+pub data Score { aboard: Int, ms: Int } where 0 <= aboard <= 10 and ms >= 0
 Score is Json
 
 pub fn Score.earns(self, star: Star, visitor: Visitor) -> Bool {

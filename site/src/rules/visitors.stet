@@ -3,7 +3,7 @@ import ./house { Room }
 
 pub table Visitor | title: Str       | errand: Str                | patience_seconds: Int {
   postie          | "The postie"     | "has a parcel to sign for" | 60
-  neighbor        | "Mrs. Pruitt"    | "has come about the noise" | 75
+  neighbor        | "Mrs. Pruitt"    | "is here about the noise" | 75
   impresario      | "The impresario" | "is looking for a new act" | 90
 }
 
@@ -19,6 +19,8 @@ pub fn Visitor.route(self) -> List<Room> {
     ]
   }
 }
+
+pub fn Visitor.next(self) -> Visitor? { Visitor.all.get(Int(self) + 1) }
 
 // The last doorway on a route is the front door, which needs no fitting.
 pub fn Visitor.doorway_count(self) -> Int { @route().size - 1 }

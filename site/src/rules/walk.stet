@@ -8,6 +8,7 @@ import ./outlines { Point }
 import ./places { Side }
 import ./pyramid { Pyramid }
 import ./strain { Step, Strain, endurance_ms }
+import ./verdict { Score }
 import ./visitors { Visitor }
 
 // A lean that's held pauses after its first beat, so that a tap is just one.
@@ -59,6 +60,8 @@ pub type Walk {
 pub fn Walk.new(visitor: Visitor) -> Walk { Walk { visitor } }
 
 pub fn Walk.room(self) -> Room { @visitor.route()[@rooms_passed] }
+
+pub fn Walk.score(self) -> Score { Score { aboard: @pyramid.places.size, ms: @elapsed_ms } }
 
 // The distance of the next doorway.
 pub fn Walk.wall(self) -> F64 { F64(@rooms_passed + 1) * room_length }

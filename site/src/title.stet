@@ -1,0 +1,73 @@
+// The first screen, where the bell interrupts the rehearsal and the player picks who is ringing it.
+import icons { Icon }
+import ./art/callers { Caller }
+import ./art/troupe { Troupe }
+import ./game
+import ./rules/bodies { Stance }
+import ./rules/visitors { Visitor }
+import ./stage { Stage }
+import ./words
+
+pub view Title() {
+  <div class="bill">
+    <section class="poster">
+      <hgroup>
+        <p class="overline">"Ten acrobats · One doorbell"</p>
+        <h1>"Somebody Get the Door"</h1>
+        <p>
+          "Nobody is willing to get down. Walk them through the house, in a shape that fits each doorway."
+        </p>
+      </hgroup>
+      <dl>
+        <div><dt>"Lean"</dt><dd>"to climb to one side"</dd></div>
+        <div><dt>"Crouch"</dt><dd>"to spread the rows"</dd></div>
+        <div><dt>"Stop short"</dt><dd>"to stack them higher"</dd></div>
+      </dl>
+      <div class="visitors" role="group" aria-labelledby="who">
+        <h2 id="who">"Who’s ringing?"</h2>
+        for visitor in Visitor.all { <Ticket visitor={visitor}/> }
+      </div>
+    </section>
+    <Stage walk={game.walk}><Rehearsal/></Stage>
+  </div>
+}
+
+view Ticket(visitor: Visitor) {
+  live best = game.records.best(visitor)
+  live stars = @best.map(score => score.stars(visitor)) else 0
+
+  <button
+    class="plain ticket"
+    aria-label={visitor.title}
+    aria-describedby="about-{visitor.name}"
+    autofocus={visitor == :postie}
+    on.click={game.start(visitor)}
+  >
+    <svg class="portrait" viewBox="-44 -174 84 84" aria-hidden="true">
+      <Caller visitor={visitor}/>
+    </svg>
+    <span id="about-{visitor.name}">
+      <span><strong>{visitor.title}</strong>" {visitor.errand}"</span>
+      <small class="record">
+        if @best is some(score) {
+          "Best: {score.aboard} aboard in {words.clock(score.ms)}"
+        } else {
+          "{visitor.doorway_count()} doorways"
+        }
+      </small>
+    </span>
+    <span class="rating" role="img" aria-label="{@stars} of 3 stars">
+      for i in 0..3 {
+        <span class.won={i < @stars}><Icon name={icons.star}/></span>
+      }
+    </span>
+  </button>
+}
+
+view Rehearsal() {
+  <g transform="translate(0 50) scale(1.3)">
+    <g class="wobble"><Troupe pyramid={game.walk.pyramid} stance={Stance {}} moods={Map()}/></g>
+  </g>
+  <g transform="translate(-175 -400) rotate(-12)"><text class="chime">"Ding"</text></g>
+  <g transform="translate(175 -385) rotate(10)"><text class="chime dong">"dong!"</text></g>
+}
