@@ -11,9 +11,6 @@ import ./rules/walk { Walk }
 
 const rooms_in_sight = 3
 
-// A wall that the troupe has come through would hide them, so it fades away over this distance.
-const fade_distance = 100.0
-
 fn mood(walk: Walk, misfits: [Acrobat], acrobat: Acrobat) -> Mood {
   if walk.strain.is_trembling(acrobat) { return :straining }
   if misfits.has(acrobat) { :worried } else { :proud }
@@ -39,9 +36,8 @@ pub view Stage(walk: Walk, children: view()) {
       <Interior camera={@camera} route={@route} room={behind} index={here - 1}/>
     </g>
     <g transform="translate(0 {@camera.jolt.to_fixed(1)})">children()</g>
-    past = walk.gait.distance - F64(here) * room_length
-    if here > 0 and past < fade_distance {
-      <g class="room-{behind.name}" opacity={(1.0 - past / fade_distance).to_fixed(2)}>
+    if here > 0 and @camera.sees(F64(here) * room_length) {
+      <g key={here} class="passed room-{behind.name}">
         <FarWall camera={@camera} route={@route} index={here - 1}/>
       </g>
     }

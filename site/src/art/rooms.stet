@@ -1,6 +1,7 @@
 // The inside of the house: each room's floor and side walls, and the wall with its doorway.
 import ../rules/house { Room, ceiling, half_width }
 import ./camera { Camera, Span, bay_length, bays, floor_level, path_of, stairs_height }
+import ./decor { Decor }
 import ./doorstep { FrontDoor }
 import ./furniture { Furniture }
 
@@ -36,10 +37,10 @@ pub view Bay(camera: Camera, route: [Room], room: Room, bay: Int) {
   <path class="inlay" d={both_walls(camera, span.inset(14.0), level + 24.0, level + 82.0)}/>
   <g stroke-width={(8.0 * camera.scale(span.far)).to_fixed(1)}>
     if bay.floor_mod(4) == 1 {
-      <SashWindow camera={camera} span={span.inset(4.0)} sill={level + 170.0}/>
+      <SashWindow camera={camera} span={span.inset(6.0)} sill={level + 170.0}/>
     }
     if bay.floor_mod(4) == 2 {
-      <Painting camera={camera} span={span} bottom={level + 220.0}/>
+      <Painting camera={camera} span={span.inset(6.0)} bottom={level + 220.0}/>
     }
   </g>
   <path class="floor" d={camera.flat(span, level, -half_width, half_width)}/>
@@ -63,7 +64,7 @@ view Painting(camera: Camera, span: Span, bottom: F64) {
   <path class="painted-sky" d={camera.upright(span, half_width, bottom, bottom + 130.0)}/>
   <path
     class="painted-sun"
-    d={camera.upright(span.inset(34.0), half_width, bottom + 70.0, bottom + 100.0)}
+    d={camera.upright(span.inset(28.0), half_width, bottom + 70.0, bottom + 100.0)}
   />
   <path class="painted-sea" d={camera.upright(span, half_width, bottom, bottom + 50.0)}/>
   <path class="gilt" d={camera.upright(span, half_width, bottom, bottom + 130.0)}/>
@@ -98,6 +99,7 @@ pub view EndWall(room: Room, gloom: F64) {
       class="rail"
       d="M{-half_width} {-panel_height}H{half_width}M{-half_width} {4.0 - @height}H{half_width}"
     />
+    <Decor room={room}/>
     <path class="frame-edge" d={@opening}/>
     <path class="frame" d={@opening}/>
     <path class="jamb" d={@opening}/>

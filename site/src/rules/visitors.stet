@@ -3,7 +3,7 @@ import ./house { Room }
 
 pub table Visitor | title: Str       | errand: Str                | patience_seconds: Int {
   postie          | "The postie"     | "has a parcel to sign for" | 60
-  neighbor        | "Mrs. Pruitt"    | "is here about the noise" | 75
+  neighbor        | "Mrs. Pruitt"    | "is here about the noise"  | 75
   impresario      | "The impresario" | "is looking for a new act" | 90
 }
 
