@@ -7,7 +7,7 @@
 
 p, h2 { margin: 0; }
 h2 { font-size: 1.35rem; line-height: 1.2; }
-.hint { margin-top: 0.25rem; line-height: 1.3; }
+.hint { min-height: 2lh; margin-top: 0.25rem; line-height: 1.3; }
 
 .room-sign { grid-area: room; }
 .troupe-sign { grid-area: troupe; display: grid; gap: 0.4rem; }

@@ -17,7 +17,7 @@ pub view RoomSign(walk: Walk) {
       }
     </p>
     <h2>{walk.room().title}</h2>
-    <p class="hint">{walk.room().hint}</p>
+    <p class="hint">{words.advice(walk)}</p>
   </section>
 }
 

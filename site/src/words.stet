@@ -59,6 +59,10 @@ pub fn remark(event: Event, walk: Walk) -> Text? {
   }
 }
 
+pub fn advice(walk: Walk) -> Str {
+  if walk.room() != :hall and walk.misfits().is_empty() { "That fits. Walk on!" } else { walk.room().hint }
+}
+
 pub fn warning(walk: Walk) -> Text? {
   trembling = walk.pyramid.aboard().filter(one => walk.strain.is_trembling(one))
   if trembling.is_empty() { return none }

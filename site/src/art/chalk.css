@@ -1,9 +1,9 @@
 .backing, .chalk { fill: none; stroke-linejoin: round; }
 .backing { stroke: #2a162680; stroke-width: 7; }
 .chalk { fill: #fff4dc1f; stroke: white; stroke-width: 3.5; stroke-dasharray: 11 7; }
-.chalk.solid { fill: #e0261c66; }
-.fits .chalk { stroke: #9dffb4; stroke-dasharray: none; }
-.fits .chalk:not(.solid) { fill: #9dffb424; }
+.blocked { fill: #e0261c70; stroke: white; stroke-width: 2; stroke-linejoin: round; }
+.fits .chalk { fill: #9dffb424; stroke: #9dffb4; stroke-dasharray: none; }
+.fits .blocked { fill: #2a162640; stroke: #9dffb4; }
 
 /* It waits for the last doorway to fade, so that the two aren't confused. */
 .guide { animation: appear 600ms ease-in; }

@@ -11,9 +11,10 @@ pub view Guide(doorway: Doorway, fits: Bool) {
   live obstacles = doorway.obstacles.map(obstacle => path_of(obstacle.outline())).join("")
 
   <g class="guide" class.fits={fits}>
-    <path class="backing" d="{@outline}{@obstacles}"/>
+    <clipPath id="opening"><path d={@outline}/></clipPath>
+    <path class="blocked" d={@obstacles} clip-path="url(#opening)"/>
+    <path class="backing" d={@outline}/>
     <path class="chalk" d={@outline}/>
-    <path class="chalk solid" d={@obstacles}/>
   </g>
 }
 

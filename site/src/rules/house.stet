@@ -11,12 +11,12 @@ pub table Room | title: Str           | hint: Str {
   attic        | "The attic"          | "Mind the beam. Crouch to spread the rows."
   linen_room   | "The linen room"     | "Too wide! Get walking, then stop short to stack higher."
   landing      | "The landing"        | "Four rows high, then lean right to get round the lamp."
-  stairs       | "The stairs"         | "The ceiling slopes. Lean left, out over the banister."
-  library      | "The library"        | "A very low arch. Crouch, and crouch again."
+  stairs       | "The stairs"         | "Four rows high, then lean left, out over the banister."
+  library      | "The library"        | "A very low arch. Crouch until there are just two rows."
   conservatory | "The conservatory"   | "The moon gate suits a tidy pyramid, four rows high."
-  dining_room  | "The dining room"    | "Get low, then lean right, away from the chandelier."
-  gallery      | "The gallery"        | "Six rows high. Bruno can't hold that long, so be quick."
-  music_room   | "The music room"     | "Stack five high, then lean right, out over the piano."
+  dining_room  | "The dining room"    | "Three rows high, then lean right, clear of the chandelier."
+  gallery      | "The gallery"        | "Six rows high fits between the urns. It won’t hold long!"
+  music_room   | "The music room"     | "Five rows high, then lean far right, out over the piano."
   hall         | "The front hall"     | "Strike a pose, and walk up to the door."
 }
 
