@@ -6,6 +6,7 @@ import ./game
 import ./input { button_for }
 import ./pads { Pads }
 import ./signs { Commentary, RoomSign, TroupeSign }
+import ./sound
 import ./stage { Performers, Stage }
 import ./title { Title }
 import ./words
@@ -51,6 +52,13 @@ view Walking() {
     <RoomSign walk={game.walk}/>
     <TroupeSign walk={game.walk}/>
     <div class="tools">
+      <button
+        class="icon"
+        aria-label={if sound.is_muted { "Turn sound on" } else { "Turn sound off" }}
+        on.click={sound.toggle()}
+      >
+        <Icon name={if sound.is_muted { icons.volume_x } else { icons.volume_2 }}/>
+      </button>
       <button class="icon" aria-label="Pause" title="Pause (Esc)" on.click={game.pause()}>
         <Icon name={icons.pause}/>
       </button>

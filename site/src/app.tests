@@ -1,4 +1,4 @@
-import test_tabs { BrowserTab, css, open_blank_tab, wait }
+import test_tabs { BrowserTab, css, open_blank_tab, open_tab, wait }
 import ./player { hold, marked, set_off, spot }
 
 with test_tabs
@@ -136,4 +136,21 @@ test "starting over puts everyone back" {
   tab.click("Start over")
   expect tab.texts(css(".figures")) == ["10 aboard 690 kg", "0:00 of 1:00"]
   expect marked(tab, "fallen").is_empty() and not tab.is_visible("Tiny didn’t fit.")
+}
+
+test "turning the sound off is remembered" {
+  tab = open_tab("/")
+  tab.click("The postie")
+  tab.click("Turn sound off")
+  tab.reload()
+  tab.click("The postie")
+  expect tab.is_visible("Turn sound on")
+}
+
+test "Space stops short even while a button has the focus" {
+  tab = set_off()
+  tab.click("Turn sound on")
+  hold(tab, "up", 400ms)
+  tab.press("space")
+  expect tab.count(css(".scale")) == 3 and tab.is_visible("Turn sound off")
 }

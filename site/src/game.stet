@@ -5,6 +5,7 @@ import ./rules/records { Records }
 import ./rules/strain { Step, longest_step_ms }
 import ./rules/visitors { Visitor }
 import ./rules/walk { Event, Walk }
+import ./sound
 import ./words
 
 const remark_ms = 2500
@@ -30,6 +31,7 @@ pub live remark = if @latest_remark is some((text, at_ms))
 }
 
 fn announce(event: Event) {
+  sound.play(event)
   if event == :arrived { answer_the_door() }
   if words.remark(event, @walk) is some(text) { @latest_remark = (text, @walk.elapsed_ms) }
 }
@@ -58,6 +60,7 @@ pub fn start(visitor: Visitor) {
   @latest_remark = none
   release_all()
   @phase = :walking
+  sound.play(:rang)
 }
 
 pub fn go_upstairs() {

@@ -2,9 +2,11 @@
 import test_tabs { BrowserTab, becomes_true, css, open_tab, wait }
 import ./rules/acrobats { Acrobat }
 
-// Opens the page, and sets off to answer the postie.
+// Opens the page, and sets off to answer the postie. The sound is off, since the simulated browser
+// has none, and is much quicker than Chromium.
 pub fn set_off() -> BrowserTab {
   tab = open_tab("/")
+  tab.store(:local, "muted", "true")
   tab.click("The postie")
   tab
 }

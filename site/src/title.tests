@@ -44,6 +44,7 @@ test "giving up goes back to a whole pyramid, and sets no record" {
 }
 
 test "clicking about at random never breaks the page" {
+  set_time_limit(120s)
   tab = open_tab("/")
   tab.set_frame_rate(10)
   tab.run_random_steps(60)

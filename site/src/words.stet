@@ -60,7 +60,11 @@ pub fn remark(event: Event, walk: Walk) -> Text? {
 }
 
 pub fn advice(walk: Walk) -> Str {
-  if walk.room() != :hall and walk.misfits().is_empty() { "That fits. Walk on!" } else { walk.room().hint }
+  if walk.room() != :hall and walk.misfits().is_empty() {
+    "That fits. Walk on!"
+  } else {
+    walk.room().hint
+  }
 }
 
 pub fn warning(walk: Walk) -> Text? {
