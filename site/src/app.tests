@@ -70,6 +70,8 @@ test "under six rows, Bruno trembles before he gives way" {
   wait(3900ms)
   expect marked(tab, "trembling") == ["bruno"] and marked(tab, "fallen").is_empty()
   expect tab.count(css(".costume-bruno.straining")) == 1
+  dial = (tab.attribute(css(".time-left"), "stroke-dasharray") else "").cut(' ').0
+  expect 50 < (dial.to_int() else 0) < 170
   expect tab.texts(css(".scale.overloaded")) == ["443 kg"]
   expect tab.is_visible("Bruno is trembling! Crouch to share the load.")
   wait(200ms)
@@ -153,4 +155,40 @@ test "Space stops short even while a button has the focus" {
   hold(tab, "up", 400ms)
   tab.press("space")
   expect tab.count(css(".scale")) == 3 and tab.is_visible("Turn sound off")
+}
+
+test "the outline is the next doorway's, at the troupe's own size" {
+  tab = set_off()
+  hold(tab, "up", 3200ms)
+  expect tab.attribute(css(".chalk"), "d") == "M-215.0 0.0 -215.0 -256.0 185.0 -256.0 185.0 0.0Z"
+}
+
+fn scales(tab: BrowserTab) -> List<Int> {
+  tab.texts(css(".scale")).map(text => text.cut(' ').0.to_int() else panic("a scale has no number"))
+}
+
+test "a lean that's held moves the weight over, and the scales add up at every frame" {
+  tab = set_off()
+  always(() => scales(tab).sum() == 690, () => hold(tab, "d", 1s))
+  expect scales(tab)[0] == 87 and scales(tab)[3] > 190
+}
+
+test "the visitor calls out, and the clock turns red only once it's past the limit" {
+  set_time_limit(120s)
+  tab = set_off()
+  tab.set_frame_rate(20)
+  wait(16s)
+  expect tab.texts(css(".commentary")) == ["Ding-dong! “Parcel!”"]
+  wait(44500ms)
+  expect time_shown(tab) == "1:00" and tab.count(css(".late")) == 0
+  wait(1s)
+  expect tab.count(css(".late")) == 1
+}
+
+test "a phone has room for every control" {
+  tab = set_off()
+  tab.resize(360, 640)
+  for box in tab.bounding_boxes(css("button")) {
+    expect box.x >= 0.0 and box.x + box.width <= 360.0 and box.y + box.height <= 640.0
+  }
 }

@@ -32,7 +32,7 @@ pub view TroupeSign(walk: Walk) {
       </p>
       <Roster aboard={@aboard}/>
     </div>
-    <div class.late={walk.elapsed_ms > patience_ms}>
+    <div class.late={not walk.score().earns(:punctual, walk.visitor)}>
       <p class="figures" role="timer">
         <strong>{words.clock(walk.elapsed_ms)}</strong>" "
         <span>"of {words.clock(patience_ms)}"</span>

@@ -27,7 +27,13 @@ pub fn Pyramid.height(self) -> Int {
 }
 
 // Those who are aboard, from the sturdiest to the lightest.
-pub fn Pyramid.aboard(self) -> List<Acrobat> { Acrobat.all.filter(one => @places.has(one)) }
+pub fn Pyramid.aboard(self) -> List<Acrobat> {
+  claim every one: Acrobat {
+    result.count(other => other == one) == if @places.has(one) { 1 } else { 0 }
+  }
+
+  Acrobat.all.filter(one => @places.has(one))
+}
 
 // The whole troupe, as the bell finds them.
 pub fn Pyramid.rehearsal() -> Pyramid { Pyramid.stacked(Acrobat.all, 4) }

@@ -1,3 +1,5 @@
+import ./loads { Move, after }
+
 // A pyramid as text, from its top row down, with each acrobat's initial.
 pub fn sketch(pyramid: Pyramid) -> List<Text> {
   left = pyramid.places.values().map(place => place.x()).min() else 0
@@ -82,4 +84,40 @@ test "those who lose all their support drop into the nearest opening" {
   // Kofi lands first, and the other two find that he's under them.
   pyramid.lose([:tiny, :bruno, :olga, :magda])
   expect sketch(pyramid) == [" P", "S Y", " K"]
+}
+
+// Where a climber should end up, found by measuring to every place in the room with its own ruler.
+fn model_climb(pyramid: Pyramid, climber: Acrobat, side: Side) -> (Int, Int) {
+  spots = pyramid.places.values().map(place => (2 * place.slot + place.row, Int(place.row)))
+  (x, y) = (
+    2 * pyramid.places[climber].slot + pyramid.places[climber].row,
+    Int(pyramid.places[climber].row),
+  )
+  if y == 0 or spots.has((x - 1, y + 1)) or spots.has((x + 1, y + 1)) { return (x, y) }
+
+  others = spots.filter(spot => spot != (x, y))
+  var best = (x, y), shortest = F64.infinity()
+  for row in 1..6 {
+    for steps in 1..30 {
+      across = x + steps * side.sign
+      is_held = others.has((across - 1, row - 1)) or others.has((across + 1, row - 1))
+      distance = F64(steps * 30).hypot(F64((row - y) * 70))
+      if is_held and not others.has((across, row)) and distance < shortest {
+        best = (across, row)
+        shortest = distance
+      }
+    }
+  }
+
+  best
+}
+
+test "every climb agrees with a plain model" (moves: List<Move>, side: Side) {
+  pyramid = after(moves)
+  for climber in pyramid.aboard() {
+    var climbed = copy pyramid
+    _ = climbed.climb(climber, side)
+    place = climbed.places[climber]
+    expect (2 * place.slot + place.row, Int(place.row)) == model_climb(pyramid, climber, side)
+  }
 }

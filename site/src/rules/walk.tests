@@ -1,3 +1,5 @@
+import ./loads
+
 const forward = Controls { stride: 1 }
 
 pub fn hold(edit walk: Walk, controls: Controls, ms: Int) -> List<Event> {
@@ -148,5 +150,27 @@ test "however badly it's played, everyone is accounted for" (
     expect not aboard.is_empty()
     expect (aboard + walk.falls.map(fall => fall.acrobat)).sorted_by(one => Int(one)) == Acrobat.all
     expect walk.wall() - room_length <= walk.gait.distance < walk.wall()
+  }
+}
+
+test "no shape is ever stuck, since steering finds a gap for some of the bottom row" (
+  moves: List<loads.Move>,
+) {
+  set_time_limit(120s)
+  pyramid = loads.after(moves)
+  if pyramid.places.is_empty() { return }
+  for visitor in [Visitor.neighbor, :impresario] {
+    for rooms_passed in 0..visitor.doorway_count() {
+      var walk = Walk { visitor, pyramid, rooms_passed }
+      var has_gap = false
+      for steer in List.filled(40, -1) + List.filled(80, 1) {
+        if has_gap { break }
+        walk.move_along(Controls { steer }, 50)
+        caught = walk.misfits()
+        has_gap = pyramid.places.any((one, place) => place.row == 0 and not caught.has(one))
+      }
+
+      expect has_gap
+    }
   }
 }
