@@ -94,7 +94,9 @@ fn Pyramid.board(edit self, acrobat: Acrobat, place: Place) {
 }
 
 // Spreads the acrobats over one row fewer. They won't go below two, since nobody will get down.
-pub fn Pyramid.crouch(edit self) { @restack(max(@height() - 1, 2)) }
+pub fn Pyramid.crouch(edit self) {
+  @restack(if @height() > 2 { @height() - 1 } else { @height() })
+}
 
 // Piles the acrobats one row higher, as far as the ceiling allows.
 pub fn Pyramid.stack_higher(edit self) { @restack(min(@height() + 1, most_rows)) }

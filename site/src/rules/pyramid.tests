@@ -32,6 +32,12 @@ test "crouching spreads the rows, but never puts everyone on the floor" {
   }
 }
 
+test "a crouch never makes them taller, even when only the bottom row is left" {
+  var pyramid = Pyramid.stacked([:bruno, :olga, :kofi], 1)
+  pyramid.crouch()
+  expect pyramid.height() == 1
+}
+
 test "stacking adds a row, up to the ceiling" {
   var pyramid = Pyramid.rehearsal()
   pyramid.stack_higher()
