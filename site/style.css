@@ -47,7 +47,21 @@ main { height: 100dvh; overflow: hidden; background: var(--ink); color: var(--in
 .tools button { border: 2px solid var(--ink); background: var(--paper); color: var(--ink); }
 
 .interval { width: min(20rem, 90vw); background: var(--paper); text-align: center; }
-.interval[open] { display: grid; gap: 0.7rem; }
+.interval[open] { display: grid; gap: 0.8rem; }
+.interval > * { margin: 0; }
+.interval h2 { font-size: 1.5rem; }
+
+:is(.interval, .choices) button {
+  height: auto;
+  padding: 0.55rem 0.8rem;
+  border: 2px solid var(--ink);
+  border-radius: 0.6rem;
+  box-shadow: 0 3px 0 var(--ink);
+  font-weight: 700;
+}
+
+:is(.interval, .choices) button:not(.primary) { background: white; }
+:is(.interval, .choices) button:not(.primary):hover { background: #ffe9a8; }
 
 /* In a tall one, the signs go above the stage and the controls below it. */
 @media (max-aspect-ratio: 5 / 4) {
@@ -63,14 +77,14 @@ main { height: 100dvh; overflow: hidden; background: var(--ink); color: var(--in
 }
 
 /* The first screen and the last are a circus poster beside a picture. */
-.bill { display: grid; grid-template: 100% / clamp(20rem, 36vw, 31rem) 1fr; height: 100%; }
+.bill { display: grid; grid-template: 100% / clamp(min(27rem, 50vw), 36vw, 31rem) 1fr; height: 100%; }
 
 .poster {
   display: grid;
   align-content: safe center;
-  gap: 1.1rem;
+  gap: min(1.1rem, 2vh);
   overflow-y: auto;
-  padding: 2.4rem clamp(1.2rem, 2.8vw, 2.6rem);
+  padding: 2vh clamp(1.2rem, 2.8vw, 2.6rem);
   border: 0.8rem solid;
   border-image: repeating-linear-gradient(135deg, var(--red) 0 1rem, var(--paper) 0 2rem) 14;
   outline: 2px solid var(--ink);

@@ -25,7 +25,7 @@ test "the scales show what each of the bottom row bears, from left to right" {
 
 test "those who wouldn't fit are marked, and the outline is solid once all would" {
   tab = set_off()
-  expect marked(tab, "misfit") == ["tiny"]
+  expect marked(tab, "misfit") == ["tiny"] and tab.is_visible("Anyone marked ✕ won’t fit through.")
   expect tab.count(css(".guide.fits")) == 0
   expect tab.texts(css(".hint")) == ["Walk on, and steer right to line up with the arch."]
   hold(tab, "right", 600ms)

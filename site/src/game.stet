@@ -8,7 +8,7 @@ import ./rules/walk { Event, Walk }
 import ./sound
 import ./words
 
-const remark_ms = 2500
+const remark_ms = 2800
 
 pub type Phase = rehearsing | walking | paused | answered
 
@@ -57,7 +57,7 @@ pub fn resume() { @phase = :walking }
 
 pub fn start(visitor: Visitor) {
   @walk = Walk(visitor)
-  @latest_remark = none
+  @latest_remark = (words.opening, 0)
   release_all()
   @phase = :walking
   sound.play(:rang)

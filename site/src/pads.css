@@ -21,7 +21,7 @@ button {
   background: var(--paper);
   box-shadow: 0 0 0 2px var(--ink), 0 5px 0 1px var(--ink);
   color: var(--ink);
-  font-size: 0.78rem;
+  font-size: clamp(0.68rem, 1.1vw, 0.78rem);
   line-height: 1;
   text-align: center;
   touch-action: none;
@@ -39,5 +39,4 @@ button.down { background: var(--gold); box-shadow: 0 0 0 2px var(--ink); transla
 @media (pointer: coarse) {
   .key { display: none; }
   .symbol { display: block; }
-  button { font-size: 0.68rem; }
 }

@@ -5,6 +5,8 @@ import ./rules/verdict { Score, Shape }
 import ./rules/visitors { Visitor }
 import ./rules/walk { Event, Fall, Walk, ring_interval_ms }
 
+pub const opening: Text = "Anyone marked ✕ won’t fit through."
+
 pub fn clock(ms: Int) -> Text { "{ms / 60_000}:{(ms / 1000 % 60).zero_pad(2)}" }
 
 expect clock(59_999) == "0:59" and clock(61_000) == "1:01"
