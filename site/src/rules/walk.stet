@@ -122,6 +122,15 @@ fn Walk.keep_leaning(edit self, lean: Side?) -> Event? {
 }
 
 fn Walk.bear_weight(edit self, step: Step) -> Event? {
+  // Whoever is overloaded trembles, and stays aboard only until their time is up.
+  claim every load in (old self).loads() {
+    if load.is_too_much() {
+      @strain.is_trembling(load.acrobat)
+        and @pyramid.places.has(load.acrobat)
+          == ((old @strain).trembled_ms(load.acrobat) < endurance_ms)
+    }
+  }
+
   // Weight drops nobody who hasn't already trembled for the whole time.
   claim every one, _ in (old @pyramid).places {
     @pyramid.places.has(one) or (old @strain).trembled_ms(one) >= endurance_ms
