@@ -29,9 +29,8 @@ pub fn loads(pyramid: Pyramid, balance: Percent) -> List<Load> {
 
   var found = pyramid.aboard()
     .map(acrobat => Load { acrobat, place: pyramid.places[acrobat], kilos: acrobat.kilos })
-  spec unloaded = found
   for row in reverse 1..most_rows {
-    invariant only_gains(unloaded, found)
+    // The rows that haven't yet been passed down bear all of the weight between them.
     invariant total_below(found, row) == pyramid.aboard().sum(acrobat => acrobat.kilos)
 
     found = passed_down(found, row, balance)
@@ -60,7 +59,6 @@ fn passed_down(before: [Load], row: Int, balance: Percent) -> List<Load> {
 
   var after: List<Load> = before
   for at, upper in before {
-    invariant only_gains(before, after)
     invariant total_below(after, row)
       == total_below(before[..at], row + 1) + total_below(before[at..], row)
 

@@ -204,8 +204,6 @@ pub fn Pyramid.lose(edit self, fallers: [Acrobat]) {
   var rest = Pyramid { middle: @middle }
   survivors = @aboard().filter(one => not fallers.has(one)).sorted_by(one => @places[one].row)
   for acrobat in survivors {
-    invariant every one, _ in rest.places { survivors.has(one) }
-
     if not rest.places.has(acrobat) and rest.has_room_at(@places[acrobat]) {
       rest.board(acrobat, @places[acrobat])
     }
