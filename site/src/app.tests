@@ -192,3 +192,20 @@ test "a phone has room for every control" {
     expect box.x >= 0.0 and box.x + box.width <= 360.0 and box.y + box.height <= 640.0
   }
 }
+
+// How far steering and sway have carried an acrobat to the right.
+fn carried(tab: BrowserTab, name: Str) -> F64 {
+  transform = tab.attribute(css("g:has(> [data-acrobat={name}])"), "transform") else ""
+  transform.replace("translate(", "").cut(' ').0.to_float() else panic("{name} isn't drawn")
+}
+
+test "steering leaves the top behind for a moment, and a mark stays on its acrobat" {
+  tab = set_off()
+  expect tab.attribute(css("[data-misfit=tiny]"), "transform") == "translate(-90.0 -49.0)"
+  hold(tab, "left", 200ms)
+  expect carried(tab, "bruno") < -10.0 and carried(tab, "pip") > carried(tab, "bruno") + 4.0
+  wait(3s)
+  expect carried(tab, "pip").is_near(carried(tab, "bruno"), 0.2)
+  mark = "translate({(carried(tab, "tiny") - 90.0).to_fixed(1)} -49.0)"
+  expect tab.attribute(css("[data-misfit=tiny]"), "transform") == mark
+}
