@@ -1,5 +1,5 @@
 import test_tabs { BrowserTab, css, open_blank_tab, open_tab, wait }
-import ./player { hold, marked, set_off, spot }
+import ./player { hold, marked, set_off, spot, tap_keys }
 
 with test_tabs
 
@@ -60,6 +60,12 @@ test "a stop from a standstill is explained, for a moment" {
   expect not tab.is_visible("Get walking first, and then stop short.")
 }
 
+// How long an acrobat's dial says that they have left.
+fn ms_on_dial(tab: BrowserTab, name: Str) -> Int {
+  dashes = tab.attribute(css("[data-trembling={name}] .time-left"), "stroke-dasharray") else ""
+  dashes.cut(' ').0.to_int() else panic("{name}'s dial shows no time")
+}
+
 test "under six rows, Bruno trembles before he gives way" {
   tab = set_off()
   for _ in 0..2 {
@@ -70,12 +76,42 @@ test "under six rows, Bruno trembles before he gives way" {
   wait(3900ms)
   expect marked(tab, "trembling") == ["bruno"] and marked(tab, "fallen").is_empty()
   expect tab.count(css(".costume-bruno.straining")) == 1
-  dial = (tab.attribute(css(".time-left"), "stroke-dasharray") else "").cut(' ').0
-  expect 50 < (dial.to_int() else 0) < 170
+  expect 50 < ms_on_dial(tab, "bruno") < 170
   expect tab.texts(css(".scale.overloaded")) == ["443 kg"]
   expect tab.is_visible("Bruno is trembling! Crouch to share the load.")
   wait(200ms)
   expect marked(tab, "fallen") == ["bruno"]
+}
+
+test "everyone who trembles, in any row, strains, has their own dial and is named in the warning" {
+  tab = set_off()
+  tap_keys(tab, "s a a a a")
+  wait(1s)
+  expect marked(tab, "trembling") == ["pip"]
+  expect tab.texts(css(".commentary")) == ["Pip is trembling! Crouch to share the load."]
+
+  tab.press("a")
+  wait(1s)
+  expect marked(tab, "trembling") == ["magda", "pip"]
+  expect tab.texts(css(".commentary")) == ["Magda and Pip are trembling! Crouch to share the load."]
+
+  tab.press("a")
+  wait(1s)
+  expect marked(tab, "trembling") == ["magda", "remy", "pip"] and tab.count(css(".straining")) == 3
+  expect tab.texts(css(".commentary"))
+    == ["Magda, Remy and Pip are trembling! Crouch to share the load."]
+  for (name, ms, height) in [("magda", 2000, 49), ("remy", 3000, 189), ("pip", 1000, 119)] {
+    expect tab.count(css(".costume-{name}.straining")) == 1
+    expect (ms_on_dial(tab, name) - ms).abs() < 60
+    expect (tab.attribute(css("[data-trembling={name}]"), "transform") else "").ends_with(
+      " -{height}.0)"
+    )
+  }
+
+  tab.press("s")
+  wait(2s)
+  expect marked(tab, "trembling").is_empty() and marked(tab, "fallen").is_empty()
+  expect tab.count(css(".straining")) == 0 and tab.count(css(".urgent")) == 0
 }
 
 fn time_shown(tab: BrowserTab) -> Text { tab.texts(css("[role=timer] strong")).join("") }

@@ -103,11 +103,49 @@ test "Bruno can hold a tower of six rows for four seconds" {
   expect hold(edit walk, Controls {}, 20) == [:fell([:bruno], :gave_way)]
 }
 
-test "a lean that's held goes on climbing, a beat at a time" {
+test "weight tells in every room of every route" {
+  visitor = each(Visitor.all)
+  rooms_passed = each(0..visitor.route().size)
+  var walk = Walk { visitor, rooms_passed, gait: Gait(F64(rooms_passed) * room_length) }
+  restack(edit walk, 6)
+  expect hold(edit walk, Controls {}, 4000).is_empty() and walk.strain.is_trembling(:bruno)
+  expect hold(edit walk, Controls {}, 20) == [:fell([:bruno], :gave_way)]
+}
+
+test "a tap that brings no relief buys no time" {
   var walk = Walk(:postie)
-  expect walk.perform(:lean(:right)) == :climbed
-  expect hold(edit walk, Controls { lean: :right }, 440).is_empty()
-  expect hold(edit walk, Controls { lean: :right }, 420) == [:climbed, :climbed]
+  restack(edit walk, 6)
+  _ = hold(edit walk, Controls {}, 2000)
+  _ = hold(edit walk, forward, 400)
+  for move in each([Move.stop, :stop], [Move.crouch, :stop], [Move.lean(:left), :stop]) {
+    _ = walk.perform(move)
+  }
+
+  expect hold(edit walk, Controls {}, 1600).is_empty()
+  expect hold(edit walk, Controls {}, 20) == [:fell([:bruno], :gave_way)]
+}
+
+test "a lean that's held goes on climbing to that side, a beat at a time" {
+  lean = each(Side.all)
+  var walk = Walk(:postie)
+  expect walk.perform(:lean(lean)) == :climbed
+  expect walk.pyramid == loads.after([:lean(lean)])
+  expect hold(edit walk, Controls { lean }, 440).is_empty()
+  expect hold(edit walk, Controls { lean }, 20) == [:climbed]
+  expect hold(edit walk, Controls { lean }, 360).is_empty()
+  expect hold(edit walk, Controls { lean }, 20) == [:climbed]
+  expect walk.pyramid == loads.after([:lean(lean), :lean(lean), :lean(lean)])
+}
+
+test "a crouch takes off a row and a quick stop adds one, however few are aboard" {
+  count = each(1..=10)
+  height = each(1..=min(count, 6))
+  var walk = Walk { visitor: :postie, pyramid: Pyramid.stacked(Acrobat.all[..count], height) }
+  _ = hold(edit walk, forward, 200)
+  var stopped = copy walk
+  expect walk.perform(:crouch) == :crouched and stopped.perform(:stop) == :stacked
+  expect walk.pyramid.height() == [1, 2, 2, 3, 4, 5][height - 1]
+  expect stopped.pyramid.height() == min([2, 3, 4, 5, 6, 6][height - 1], count)
 }
 
 test "a stop from a standstill stacks nobody" {
