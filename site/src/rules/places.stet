@@ -47,6 +47,8 @@ pub fn Place.floor_below(self) -> List<Place> {
 }
 
 pub fn Place.is_toward(self, side: Side, from: Place) -> Bool {
+  claim result == ((@x() - from.x()) * side.sign > 0)
+
   match side {
     :left => @x() < from.x()
     :right => @x() > from.x()
@@ -55,6 +57,8 @@ pub fn Place.is_toward(self, side: Side, from: Place) -> Bool {
 
 // The square of the straight distance, which is enough to say what's nearest.
 pub fn Place.distance_squared(self, other: Place) -> Int {
+  claim result == (@x() - other.x()) * (@x() - other.x()) + (@y() - other.y()) * (@y() - other.y())
+
   (across, up) = (@x() - other.x(), @y() - other.y())
   across * across + up * up
 }

@@ -2,6 +2,8 @@
 import ./acrobats { Acrobat }
 import ./places { Place, Row, Side, most_rows, place_width }
 
+part pyramid_lemmas
+
 pub type Pyramid {
   pub readonly places: Map<Acrobat, Place> = Map(),
   // The x of the point on the floor that the player steers.
@@ -111,6 +113,11 @@ fn Pyramid.restack(edit self, height: Int) {
 
 // Whether this acrobat is off the floor, with nobody on their shoulders.
 pub fn Pyramid.is_top_performer(self, acrobat: Acrobat) -> Bool {
+  claim result
+    == (@places.get(acrobat) is some(here)
+      and here.row > 0
+      and every _, other in @places { not other.rests_on(here) })
+
   here = @places.get(acrobat) else return false
   here.row > 0 and not @places.any((_, upper) => upper.rests_on(here))
 }
@@ -122,22 +129,26 @@ spec fn can_climb_to(pyramid: Pyramid, climber: Acrobat, side: Side, place: Plac
     and any carrier, lower in pyramid.places { carrier != climber and place.rests_on(lower) }
 }
 
+// Whether `to` is where a turn to climb should leave this acrobat.
+spec fn is_end_of_turn(pyramid: Pyramid, climber: Acrobat, side: Side, to: Place) -> Bool {
+  from = pyramid.places.get(climber) else return false
+  has_somewhere = any place: Place { can_climb_to(pyramid, climber, side, place) }
+  if not (pyramid.is_top_performer(climber) and has_somewhere) { return to == from }
+
+  can_climb_to(pyramid, climber, side, to) and every place: Place {
+    if can_climb_to(pyramid, climber, side, place) {
+      (to.distance_squared(from), to.row) <= (place.distance_squared(from), place.row)
+    }
+  }
+}
+
 // Moves a top performer to the nearest supported place on that side of them, or to the lower of two
 // that are as near. Returns false if they stay where they are.
 pub fn Pyramid.climb(edit self, climber: Acrobat, side: Side) -> Bool {
   claim result
     == (old @is_top_performer(climber)
       and any place: Place { can_climb_to(old self, climber, side, place) })
-  claim if result { can_climb_to(old self, climber, side, @places[climber]) }
-  claim if result {
-    every place: Place {
-      if can_climb_to(old self, climber, side, place) {
-        @places[climber].distance_squared((old @places)[climber])
-          <= place.distance_squared((old @places)[climber])
-      }
-    }
-  }
-
+  claim if @places.get(climber) is some(to) { is_end_of_turn(old self, climber, side, to) }
   claim every one: Acrobat {
     if one != climber or not result { @places.get(one) == (old @places).get(one) }
   }
@@ -176,9 +187,48 @@ fn Pyramid.perches(self, climber: Acrobat) -> List<Place> {
   found.filter(place => not @is_taken(place))
 }
 
-// One beat of a lean, in which each acrobat gets a turn to climb. The highest go first, and then
-// those nearest that side, so that each makes room for the next. Returns whether anyone moved.
+// Whether `one` has their turn before `other` in a beat. The highest go first, and then those
+// nearest that side, so that each makes room for the next.
+spec fn goes_before(pyramid: Pyramid, one: Acrobat, other: Acrobat, side: Side) -> Bool {
+  here = pyramid.places.get(one) else return false
+  there = pyramid.places.get(other) else return false
+  here.row > there.row or (here.row == there.row and here.is_toward(side, there))
+}
+
+// Whether this acrobat had their one turn in a beat. When it came, those who go before them were
+// where the beat leaves them, and everyone else was where it found them.
+spec fn had_turn(before: Pyramid, after: Pyramid, climber: Acrobat, side: Side) -> Bool {
+  opaque
+
+  to = after.places.get(climber) else return false
+  any midway: Pyramid {
+    is_end_of_turn(midway, climber, side, to) and every one: Acrobat {
+      midway.places.get(one)
+        == if goes_before(before, one, climber, side) {
+          after.places.get(one)
+        } else {
+          before.places.get(one)
+        }
+    }
+  }
+}
+
+// Whether `after` is what one beat of a lean makes of `before`.
+pub spec fn is_beat(before: Pyramid, after: Pyramid, side: Side) -> Bool {
+  every one: Acrobat {
+    if before.places.has(one) {
+      had_turn(before, after, one, side)
+    } else {
+      not after.places.has(one)
+    }
+  }
+}
+
+// One beat of a lean, in which each acrobat gets a turn to climb. Returns whether anyone moved.
 pub fn Pyramid.lean(edit self, side: Side) -> Bool {
+  claim is_beat(old self, self, side)
+  claim result == any one, was in old @places { @places.get(one) != was }
+
   // However long the lean goes on, it drops nobody, and leaves the bottom row as it is.
   claim every one: Acrobat { @places.has(one) == (old @places).has(one) }
   claim every one, was in old @places {
@@ -187,11 +237,34 @@ pub fn Pyramid.lean(edit self, side: Side) -> Bool {
   }
 
   var has_moved = false
-  for climber in @aboard().sorted_by(one => (-@places[one].row, -side.sign * @places[one].x())) {
+  turns = @turns(side)
+  for at, climber in turns {
+    invariant every one: Acrobat {
+      turns[..at].has(one) or @places.get(one) == (old @places).get(one)
+    }
+
+    invariant every one in turns[..at] { had_turn(old self, self, one, side) }
+    invariant has_moved == any one, was in old @places { @places.get(one) != was }
+
+    spec midway = self
     if @climb(climber, side) { has_moved = true }
+    proof turn_is_taken(old self, midway, self, climber, side)
+    prove every one in turns[..at] { had_turn(old self, self, one, side) } by {
+      turn_stands(old self, midway, self, one, side)
+    }
   }
 
   has_moved
+}
+
+// Everyone aboard, in the order of their turns.
+fn Pyramid.turns(self, side: Side) -> List<Acrobat> {
+  claim every one: Acrobat { result.has(one) == @places.has(one) }
+  claim every i, one in result {
+    every j, other in result { goes_before(self, one, other, side) == (i < j) }
+  }
+
+  @aboard().sorted_by(one => (-@places[one].row, -side.sign * @places[one].x()))
 }
 
 // Takes the fallers out. Anyone who is left with no support drops into the nearest opening, since
