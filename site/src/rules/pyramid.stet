@@ -25,6 +25,13 @@ pub fn Pyramid.is_supported(self, place: Place) -> Bool {
 
 // The number of rows.
 pub fn Pyramid.height(self) -> Int {
+  claim every _, place in @places { place.row < result }
+  claim if @places.is_empty() {
+    result == 0
+  } else {
+    any _, place in @places { place.row == result - 1 }
+  }
+
   @places.values().map(place => Int(place.row) + 1).max() else 0
 }
 
@@ -34,7 +41,12 @@ pub fn Pyramid.aboard(self) -> List<Acrobat> {
     result.count(other => other == one) == if @places.has(one) { 1 } else { 0 }
   }
 
-  Acrobat.all.filter(one => @places.has(one))
+  claim result.size == @places.size and result.all_distinct(one => one)
+
+  found = Acrobat.all.filter(one => @places.has(one))
+  proof pigeonhole(found, one => one, @places.keys())
+  proof pigeonhole(@places.keys(), one => one, found)
+  found
 }
 
 // The whole troupe, as the bell finds them.
@@ -44,12 +56,18 @@ pub fn Pyramid.rehearsal() -> Pyramid { Pyramid.stacked(Acrobat.all, 4) }
 // come first in `troupe` carry the most.
 pub fn Pyramid.stacked(troupe: [Acrobat], height: Int) -> Pyramid {
   require 1 <= height <= min(troupe.size, most_rows)
+  proved require troupe.size <= 10 and troupe.all_distinct(one => one)
   claim every one: Acrobat { result.places.has(one) == troupe.has(one) }
+  claim result.height() == height
 
   sizes = row_sizes(troupe.size, height)
   var pyramid = Pyramid { middle: (sizes[0] - 1) * place_width / 2 }
   var row: Row = 0, in_row = 0
-  for acrobat in troupe {
+  for at, acrobat in troupe {
+    invariant row < height and 0 <= in_row <= sizes[row] and at == sizes[..row].sum() + in_row
+    invariant every _, place in pyramid.places { place.row <= row }
+    invariant at == 0 or any _, place in pyramid.places { place.row == row }
+
     if pyramid.places.has(acrobat) { panic("an acrobat is listed twice") }
     if in_row == sizes[row] {
       row += 1
@@ -66,6 +84,11 @@ pub fn Pyramid.stacked(troupe: [Acrobat], height: Int) -> Pyramid {
 // Shares the acrobats evenly between the rows, and then moves one from the top to the floor, which
 // gives ten in four rows their classic 4, 3, 2, 1.
 fn row_sizes(count: Int, height: Int) -> List<Int> {
+  proved require 1 <= height <= min(count, most_rows) and count <= 10
+  claim result.size == height and result.sum() == count
+  claim every size in result { 1 <= size <= count }
+  claim every row in 1..height { result[row] <= result[row - 1] }
+
   var sizes = List.filled_by(height, row => (count - row).ceil_div(height))
   if sizes[height - 1] > 1 {
     sizes[height - 1] -= 1
@@ -97,14 +120,23 @@ fn Pyramid.board(edit self, acrobat: Acrobat, place: Place) {
 
 // Spreads the acrobats over one row fewer. They won't go below two, since nobody will get down.
 pub fn Pyramid.crouch(edit self) {
+  claim @height() == if old @height() > 2 { old @height() - 1 } else { old @height() }
+
+  proof no_taller_than_its_number(self)
   @restack(if @height() > 2 { @height() - 1 } else { @height() })
 }
 
 // Piles the acrobats one row higher, as far as the ceiling allows.
-pub fn Pyramid.stack_higher(edit self) { @restack(min(@height() + 1, most_rows)) }
+pub fn Pyramid.stack_higher(edit self) {
+  claim @height() == min(old @height() + 1, min(most_rows, @places.size))
+
+  @restack(min(@height() + 1, most_rows))
+}
 
 fn Pyramid.restack(edit self, height: Int) {
+  proved require 0 <= height <= most_rows and (height > 0 or @places.is_empty())
   claim every one: Acrobat { @places.has(one) == (old @places).has(one) }
+  claim @places.size == (old @places).size and @height() == min(height, @places.size)
 
   troupe = @aboard()
   if troupe.is_empty() { return }

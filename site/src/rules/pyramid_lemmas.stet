@@ -37,3 +37,25 @@ proof fn turn_stands(before: Pyramid, now: Pyramid, later: Pyramid, climber: Acr
   unfold had_turn(before, now, climber, side)
   unfold had_turn(before, later, climber, side)
 }
+
+// There's someone in each row, up to the highest.
+proof fn no_taller_than_its_number(pyramid: Pyramid) {
+  claim pyramid.height() <= pyramid.places.size
+
+  if pyramid.height() > 0 { rows_are_manned(pyramid, pyramid.height() - 1) }
+  pigeonhole(
+    range_list(0, pyramid.height()),
+    row => row,
+    pyramid.places.values().map(place => Int(place.row)),
+  )
+}
+
+proof fn rows_are_manned(pyramid: Pyramid, top: Int) {
+  require top >= 0 and any _, place in pyramid.places { place.row == top }
+  decreases top
+  claim every row in 0..=top {
+    any _, place in pyramid.places { place.row == row }
+  }
+
+  if top > 0 { rows_are_manned(pyramid, top - 1) }
+}
