@@ -14,8 +14,8 @@ pub table Side | sign: Int {
 
 pub type Row = Int where 0 <= it < most_rows
 
-// This is far wider than any room, so no pyramid comes near either end.
-pub type Slot = Int where -20 <= it <= 20
+// This is far wider than any room, and a claim on Pyramid keeps everyone clear of both ends.
+pub type Slot = Int where -60 <= it <= 60
 
 // Row 0 is the floor.
 pub data Place { row: Row, slot: Slot }
@@ -43,6 +43,11 @@ pub fn Place.places_above(self) -> List<Place> {
 
 // The places on the floor from which a triangle rises to this one.
 pub fn Place.floor_below(self) -> List<Place> {
+  proved require @slot + @row <= 60
+  claim every place: Place {
+    result.has(place) == (place.row == 0 and @slot <= place.slot <= @slot + @row)
+  }
+
   List.filled_by(@row + 1, step => Place { row: 0, slot: @slot + step })
 }
 

@@ -1,13 +1,16 @@
 // Who stands where, and the ways in which that can change.
 import ./acrobats { Acrobat }
-import ./places { Place, Row, Side, most_rows, place_width }
+import ./places { Place, Row, Side, Slot, most_rows, place_width }
 
 part pyramid_lemmas
+
+// The middle of a tidy bottom row, which starts at slot 0.
+type Middle = Int where 0 <= it <= 9 * place_width / 2
 
 pub type Pyramid {
   pub readonly places: Map<Acrobat, Place> = Map(),
   // The x of the point on the floor that the player steers.
-  pub readonly middle: Int = 0,
+  pub readonly middle: Middle = 0,
 }
   // No two acrobats are in one place.
   claim every one, here in @places {
@@ -15,6 +18,15 @@ pub type Pyramid {
   }
   // Nobody stands on thin air.
   claim every _, place in @places { place.row == 0 or @is_supported(place) }
+  // Nobody strays as far as either end of Slot.
+  claim every _, place in @places { is_in_reach(place, @places.size) }
+
+// A tidy bottom row is within slots 0 to 9. Only a fall can take it further, and by at most five
+// slots, since those who drop to the floor land somewhere under where they were.
+spec fn is_in_reach(place: Place, aboard: Int) -> Bool {
+  drift = 5 * (10 - aboard)
+  -drift - place.row <= place.slot <= 9 + drift
+}
 
 pub fn Pyramid.is_taken(self, place: Place) -> Bool { @places.any((_, taken) => taken == place) }
 
@@ -59,6 +71,7 @@ pub fn Pyramid.stacked(troupe: [Acrobat], height: Int) -> Pyramid {
   proved require troupe.size <= 10 and troupe.all_distinct(one => one)
   claim every one: Acrobat { result.places.has(one) == troupe.has(one) }
   claim result.height() == height
+  claim never panics
 
   sizes = row_sizes(troupe.size, height)
   var pyramid = Pyramid { middle: (sizes[0] - 1) * place_width / 2 }
@@ -67,6 +80,12 @@ pub fn Pyramid.stacked(troupe: [Acrobat], height: Int) -> Pyramid {
     invariant row < height and 0 <= in_row <= sizes[row] and at == sizes[..row].sum() + in_row
     invariant every _, place in pyramid.places { place.row <= row }
     invariant at == 0 or any _, place in pyramid.places { place.row == row }
+    invariant pyramid.places.size == at
+    invariant every one: Acrobat { pyramid.places.has(one) == troupe[..at].has(one) }
+    invariant every _, place in pyramid.places { -place.row <= place.slot < sizes[0] }
+    invariant every r in 0..most_rows {
+      count_in_row(pyramid, r) == if r < row { sizes[r] } else if r == row { in_row } else { 0 }
+    }
 
     if pyramid.places.has(acrobat) { panic("an acrobat is listed twice") }
     if in_row == sizes[row] {
@@ -99,12 +118,14 @@ fn row_sizes(count: Int, height: Int) -> List<Int> {
 }
 
 fn Pyramid.most_central_opening(self, row: Row, base: Int) -> Place {
-  claim @has_room_at(result)
+  proved require 1 <= base <= 10 and every _, place in @places { -place.row <= place.slot < base }
+  proved require count_in_row(self, row) < if row == 0 { base } else { count_in_row(self, row - 1) }
+  claim @has_room_at(result) and result.row == row and -row <= result.slot < base
 
-  List
-      .filled_by(base + row, i => Place { row, slot: i - row })
-      .filter(place => @has_room_at(place))
-      .min_by(place => (place.x() - @middle).abs())
+  candidates = List.filled_by(base + row, i => Place { row, slot: i - row })
+  prove every slot in -row..base { candidates[slot + row] == Place { row, slot } }
+  proof row_has_opening(self, row, base)
+  candidates.filter(place => @has_room_at(place)).min_by(place => (place.x() - @middle).abs())
     else panic("a row is never wider than the one below it")
 }
 
@@ -114,12 +135,15 @@ fn Pyramid.has_room_at(self, place: Place) -> Bool {
 
 fn Pyramid.board(edit self, acrobat: Acrobat, place: Place) {
   proved require not @places.has(acrobat) and @has_room_at(place)
+  proved require is_in_reach(place, @places.size + 1)
+  proved require every _, other in @places { is_in_reach(other, @places.size + 1) }
 
   @places[acrobat] = place
 }
 
 // Spreads the acrobats over one row fewer. They won't go below two, since nobody will get down.
 pub fn Pyramid.crouch(edit self) {
+  claim never panics
   claim @height() == if old @height() > 2 { old @height() - 1 } else { old @height() }
 
   proof no_taller_than_its_number(self)
@@ -128,6 +152,7 @@ pub fn Pyramid.crouch(edit self) {
 
 // Piles the acrobats one row higher, as far as the ceiling allows.
 pub fn Pyramid.stack_higher(edit self) {
+  claim never panics
   claim @height() == min(old @height() + 1, min(most_rows, @places.size))
 
   @restack(min(@height() + 1, most_rows))
@@ -258,6 +283,7 @@ pub spec fn is_beat(before: Pyramid, after: Pyramid, side: Side) -> Bool {
 
 // One beat of a lean, in which each acrobat gets a turn to climb. Returns whether anyone moved.
 pub fn Pyramid.lean(edit self, side: Side) -> Bool {
+  claim never panics
   claim is_beat(old self, self, side)
   claim result == any one, was in old @places { @places.get(one) != was }
 
@@ -306,18 +332,31 @@ pub fn Pyramid.lose(edit self, fallers: [Acrobat]) {
     @places.has(one) == ((old @places).has(one) and not fallers.has(one))
   }
 
-  var rest = Pyramid { middle: @middle }
+  claim never panics
+
   survivors = @aboard().filter(one => not fallers.has(one)).sorted_by(one => @places[one].row)
+  if survivors.size == @places.size { return }
+
+  var rest = Pyramid { middle: @middle }
   for acrobat in survivors {
+    invariant every one, place in rest.places {
+      survivors.has(one) and is_in_reach(place, survivors.size)
+    }
+
+    proof one_is_left_out(rest, survivors, acrobat)
     if not rest.places.has(acrobat) and rest.has_room_at(@places[acrobat]) {
       rest.board(acrobat, @places[acrobat])
     }
   }
 
   for at, acrobat in survivors {
-    invariant every one, _ in rest.places { survivors.has(one) }
+    invariant every one, place in rest.places {
+      survivors.has(one) and is_in_reach(place, survivors.size)
+    }
+
     invariant every one in survivors[..at] { rest.places.has(one) }
 
+    proof one_is_left_out(rest, survivors, acrobat)
     if not rest.places.has(acrobat) { rest.board(acrobat, rest.nearest_opening(@places[acrobat])) }
   }
 
@@ -325,10 +364,22 @@ pub fn Pyramid.lose(edit self, fallers: [Acrobat]) {
 }
 
 fn Pyramid.nearest_opening(self, from: Place) -> Place {
+  proved require @places.size < 10 and -55 <= from.slot <= 55
   claim @has_room_at(result)
+  claim @is_supported(result)
+    or (result.row == 0 and from.slot <= result.slot <= from.slot + from.row)
+  claim never panics
 
-  (from.floor_below() + @places.values().flat_map(place => place.places_above()))
+  proof has_opening_over(self, from.slot)
+  (from.floor_below() + @shoulders())
       .filter(place => @has_room_at(place))
       .min_by(place => (place.distance_squared(from), place.row))
     else panic("ten acrobats can't fill every place up to the ceiling")
+}
+
+// The places on everyone's shoulders, whether or not they're taken. Some may be listed twice.
+fn Pyramid.shoulders(self) -> List<Place> {
+  claim every place: Place { result.has(place) == @is_supported(place) }
+
+  @places.values().flat_map(place => place.places_above())
 }

@@ -59,3 +59,56 @@ proof fn rows_are_manned(pyramid: Pyramid, top: Int) {
 
   if top > 0 { rows_are_manned(pyramid, top - 1) }
 }
+
+spec fn count_in_row(pyramid: Pyramid, row: Int) -> Int {
+  pyramid.places.values().count(place => place.row == row)
+}
+
+// If every place on a left shoulder were taken, the row would be as full as the one below it.
+proof fn row_has_opening(pyramid: Pyramid, row: Row, base: Int) {
+  require 1 <= base <= 10 and every _, place in pyramid.places { -place.row <= place.slot < base }
+  require count_in_row(pyramid, row) < if row == 0 { base } else { count_in_row(pyramid, row - 1) }
+  claim any slot in -row..base { pyramid.has_room_at(Place { row, slot }) }
+
+  taken = pyramid.places.values().filter(place => place.row == row).map(place => Int(place.slot))
+  if every slot in -row..base { not pyramid.has_room_at(Place { row, slot }) } {
+    if row == 0 {
+      pigeonhole(range_list(0, base), slot => slot, taken)
+    } else {
+      below = pyramid.places.values().filter(place => place.row == row - 1)
+      prove pyramid.places.values().all_distinct(place => place)
+      prove below.all_distinct(place => place)
+      prove every lower in below { taken.has(lower.slot) } by {
+        prove pyramid.is_supported(Place { row, slot: lower.slot })
+        prove pyramid.is_taken(Place { row, slot: lower.slot })
+      }
+
+      pigeonhole(below, place => Int(place.slot), taken)
+    }
+  }
+}
+
+proof fn one_is_left_out(pyramid: Pyramid, troupe: [Acrobat], acrobat: Acrobat) {
+  require troupe.has(acrobat) and every one, _ in pyramid.places { troupe.has(one) }
+  claim pyramid.places.has(acrobat) or pyramid.places.size < troupe.size
+
+  pigeonhole(pyramid.places.keys(), one => one, troupe)
+}
+
+// It would take ten to fill a place on the floor and all that it holds up in the next three rows.
+proof fn has_opening_over(pyramid: Pyramid, slot: Slot) {
+  require pyramid.places.size < 10 and slot >= -55
+  claim pyramid.has_room_at(Place { row: 0, slot })
+    or any place: Place { pyramid.is_supported(place) and not pyramid.is_taken(place) }
+
+  wedge = [
+    Place { row: 0, slot },
+    Place { row: 1, slot }, Place { row: 1, slot: slot - 1 },
+    Place { row: 2, slot }, Place { row: 2, slot: slot - 1 }, Place { row: 2, slot: slot - 2 },
+    Place { row: 3, slot }, Place { row: 3, slot: slot - 1 }, Place { row: 3, slot: slot - 2 },
+    Place { row: 3, slot: slot - 3 },
+  ]
+  if every place in wedge { pyramid.is_taken(place) } {
+    pigeonhole(wedge, place => place, pyramid.places.values())
+  }
+}
