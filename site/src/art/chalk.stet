@@ -52,8 +52,7 @@ pub view Warnings(walk: Walk, misfits: [Acrobat]) {
 }
 
 pub view Scales(walk: Walk) {
-  live bottom_row =
-    walk.loads().filter(load => load.place.row == 0).sorted_by(load => load.place.slot)
+  live bottom_row = walk.scales()
 
   for load in @bottom_row key load.acrobat {
     <g

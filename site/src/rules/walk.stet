@@ -3,7 +3,7 @@ import ./acrobats { Acrobat }
 import ./bodies { body_half_width, misfits }
 import ./gait { Controls, Gait }
 import ./house { Room, half_width, room_length }
-import ./loads { Load, loads }
+import ./loads { Load, Percent, bottom_row, loads }
 import ./outlines { Point }
 import ./places { Side }
 import ./pyramid { Pyramid }
@@ -66,8 +66,21 @@ pub fn Walk.score(self) -> Score { Score { aboard: @pyramid.places.size, ms: @el
 // The distance of the next doorway.
 pub fn Walk.wall(self) -> F64 { F64(@rooms_passed + 1) * room_length }
 
-pub fn Walk.loads(self) -> List<Load> {
-  loads(@pyramid, (50.0 + @gait.stance.sway * 8.0).round().to_int_clamped(0, 100))
+// A sway puts more of each load on that side.
+fn Walk.balance(self) -> Percent {
+  (50.0 + @gait.stance.sway * 8.0).round().to_int_clamped(0, 100)
+}
+
+pub fn Walk.loads(self) -> List<Load> { loads(@pyramid, @balance()) }
+
+// What the scales under the bottom row show, from left to right.
+pub fn Walk.scales(self) -> List<Load> {
+  claim result.sum(load => load.kilos)
+    == Acrobat.all.sum(one => if @pyramid.places.has(one) { one.kilos } else { 0 })
+  claim every load in result { load.place.row == 0 and @loads().has(load) }
+  claim never panics
+
+  bottom_row(@loads())
 }
 
 // Those who would be knocked off if the doorway were here.
