@@ -48,9 +48,11 @@ fn Gait.swing(edit self, lean: F64, push: F64, seconds: F64) {
   @stance.sway += @sway_speed * seconds
 }
 
+pub fn Gait.is_brisk(self) -> Bool { @speed.hypot(@sideways_speed) >= brisk_speed }
+
 // Stops dead, and returns whether they were going fast enough for it to be a quick stop.
 pub fn Gait.stop_short(edit self) -> Bool {
-  if @speed.hypot(@sideways_speed) < brisk_speed { return false }
+  if not @is_brisk() { return false }
   @speed = 0.0
   @sideways_speed = 0.0
   @skid_left = skid_seconds

@@ -19,7 +19,7 @@ pub fn Strain.trembled_ms(self, acrobat: Acrobat) -> Int { @trembled.get(acrobat
 
 pub fn Strain.is_trembling(self, acrobat: Acrobat) -> Bool { @trembled_ms(acrobat) > 0 }
 
-spec fn is_overloaded(loads: [Load], acrobat: Acrobat) -> Bool {
+pub spec fn is_overloaded(loads: [Load], acrobat: Acrobat) -> Bool {
   any load in loads {
     load.acrobat == acrobat and load.kilos - acrobat.kilos > acrobat.strength
   }

@@ -6,8 +6,8 @@ import ./house { Room, half_width, room_length }
 import ./loads { Load, Percent, bottom_row, loads }
 import ./outlines { Point }
 import ./places { Side }
-import ./pyramid { Pyramid }
-import ./strain { Step, Strain, endurance_ms }
+import ./pyramid { Pyramid, is_beat }
+import ./strain { Step, Strain, endurance_ms, is_overloaded }
 import ./verdict { Score }
 import ./visitors { Visitor }
 
@@ -56,6 +56,18 @@ pub type Walk {
   pub readonly has_arrived: Bool = false,
   next_beat_ms: Int = 0,
 }
+  // Nothing but the passing of time makes anyone tremble, or brings them relief.
+  claim every pub method except [advance] {
+    identical(@strain, old @strain) and @elapsed_ms == old @elapsed_ms
+  }
+  // Nothing but a step through the house drops anyone.
+  claim every pub method except [advance] {
+    every one: Acrobat { @pyramid.places.has(one) == (old @pyramid).places.has(one) }
+  }
+  // The visitor sees the troupe just as it arrived.
+  claim every pub method {
+    if old @has_arrived { identical(self, old self) }
+  }
 
 pub fn Walk.new(visitor: Visitor) -> Walk { Walk { visitor } }
 
@@ -87,8 +99,16 @@ pub fn Walk.scales(self) -> List<Load> {
 pub fn Walk.misfits(self) -> List<Acrobat> { misfits(@pyramid, @gait.stance, @room().doorway()) }
 
 pub fn Walk.perform(edit self, move: Move) -> Event? {
-  // No move drops anyone by itself.
-  claim every one: Acrobat { @pyramid.places.has(one) == (old @pyramid).places.has(one) }
+  spec height = (old @pyramid).height()
+  claim old @has_arrived or match move {
+    :lean(side) => is_beat(old @pyramid, @pyramid, side)
+    :crouch => @pyramid.height() == if height > 2 { height - 1 } else { height }
+    :stop => if (old @gait).is_brisk() {
+      @pyramid.height() == min(height + 1, min(6, @pyramid.places.size))
+    } else {
+      identical(@pyramid, old @pyramid)
+    }
+  }
 
   if @has_arrived { return none }
   match move {
@@ -108,7 +128,44 @@ pub fn Walk.perform(edit self, move: Move) -> Event? {
   }
 }
 
+// The shape that bears the weight in a step, which is after any beat of a lean that's held.
+spec fn shape_in_step(walk: Walk, controls: Controls, step: Step) -> Pyramid {
+  var shape = walk.pyramid
+  if controls.lean is some(side) and walk.elapsed_ms + step >= walk.next_beat_ms {
+    _ = shape.lean(side)
+  }
+
+  shape
+}
+
 pub fn Walk.advance(edit self, controls: Controls, step: Step) -> List<Event> {
+  spec shape = shape_in_step(old self, controls, step)
+  claim old @has_arrived or @elapsed_ms == old @elapsed_ms + step
+
+  // Whoever is overloaded trembles, in every room, and nobody else does.
+  claim old @has_arrived or every one: Acrobat {
+    @strain.trembled_ms(one)
+      == if is_overloaded(loads(shape, @balance()), one) {
+        (old @strain).trembled_ms(one) + step
+      } else {
+        0
+      }
+  }
+
+  // They give way in the first step after four seconds of it. Only a doorway drops anyone else.
+  claim old @has_arrived or every one: Acrobat {
+    gives_way = @strain.is_trembling(one) and (old @strain).trembled_ms(one) >= 4000
+    stays = (old @pyramid).places.has(one) and not gives_way
+    if @rooms_passed == old @rooms_passed {
+      @pyramid.places.has(one) == stays
+    } else {
+      stays or not @pyramid.places.has(one)
+    }
+  }
+
+  // Unless someone falls, the shape changes only by that beat.
+  claim if not old @has_arrived and @falls.size == (old @falls).size { identical(@pyramid, shape) }
+
   if @has_arrived { return [] }
   @elapsed_ms += step
   @move_along(controls, step)
