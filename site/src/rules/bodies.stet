@@ -32,5 +32,8 @@ pub fn Stance.body(self, pyramid: Pyramid, acrobat: Acrobat) -> Area {
 }
 
 pub fn misfits(pyramid: Pyramid, stance: Stance, doorway: Doorway) -> List<Acrobat> {
+  claim every one in result { pyramid.places.has(one) }
+  claim result.all_distinct(one => one)
+
   pyramid.aboard().filter(acrobat => not doorway.lets_through(stance.body(pyramid, acrobat)))
 }

@@ -32,6 +32,11 @@ pub fn loads(pyramid: Pyramid, balance: Percent) -> List<Load> {
     is_stood_on(result, load.place) or load.kilos == load.acrobat.kilos
   }
 
+  // So whoever is highest is never overloaded.
+  claim every load in result {
+    load.place.row + 1 < pyramid.height() or load.kilos == load.acrobat.kilos
+  }
+
   claim never panics
 
   aboard = pyramid.aboard()

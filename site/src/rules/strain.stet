@@ -37,8 +37,11 @@ pub fn Strain.bear(edit self, loads: [Load], step: Step) -> List<Acrobat> {
     result.has(one) == (is_overloaded(loads, one) and old @trembled_ms(one) >= endurance_ms)
   }
 
+  claim result.all_distinct(one => one)
+
   overloaded =
     Acrobat.all.filter(one => loads.any(load => load.acrobat == one and load.is_too_much()))
+  prove overloaded.all_distinct(one => one)
   spent = overloaded.filter(one => @trembled_ms(one) >= endurance_ms)
   @trembled = Map.of(overloaded, one => (one, @trembled_ms(one) + step))
   spent

@@ -7,7 +7,7 @@ import ./loads { Load, Percent, bottom_row, loads }
 import ./outlines { Point }
 import ./places { Side }
 import ./pyramid { Pyramid, is_beat }
-import ./strain { Step, Strain, endurance_ms, is_overloaded }
+import ./strain { Step, Strain, is_overloaded }
 import ./verdict { Score }
 import ./visitors { Visitor }
 
@@ -56,6 +56,14 @@ pub type Walk {
   pub readonly has_arrived: Bool = false,
   next_beat_ms: Int = 0,
 }
+  claim 0 <= @rooms_passed < @visitor.route().size
+  // Someone always gets the door.
+  claim not @pyramid.places.is_empty()
+  // Each acrobat is either aboard, or has fallen just once.
+  claim every one: Acrobat {
+    @pyramid.places.has(one) != @falls.any(fall => fall.acrobat == one)
+  }
+  claim @falls.all_distinct(fall => fall.acrobat)
   // Nothing but the passing of time makes anyone tremble, or brings them relief.
   claim every pub method except [advance] {
     identical(@strain, old @strain) and @elapsed_ms == old @elapsed_ms
@@ -138,6 +146,10 @@ spec fn shape_in_step(walk: Walk, controls: Controls, step: Step) -> Pyramid {
   shape
 }
 
+spec fn gives_way(before: Walk, after: Walk, acrobat: Acrobat) -> Bool {
+  after.strain.is_trembling(acrobat) and before.strain.trembled_ms(acrobat) >= 4000
+}
+
 pub fn Walk.advance(edit self, controls: Controls, step: Step) -> List<Event> {
   spec shape = shape_in_step(old self, controls, step)
   claim old @has_arrived or @elapsed_ms == old @elapsed_ms + step
@@ -154,13 +166,19 @@ pub fn Walk.advance(edit self, controls: Controls, step: Step) -> List<Event> {
 
   // They give way in the first step after four seconds of it. Only a doorway drops anyone else.
   claim old @has_arrived or every one: Acrobat {
-    gives_way = @strain.is_trembling(one) and (old @strain).trembled_ms(one) >= 4000
-    stays = (old @pyramid).places.has(one) and not gives_way
+    stays = (old @pyramid).places.has(one) and not gives_way(old self, self, one)
     if @rooms_passed == old @rooms_passed {
       @pyramid.places.has(one) == stays
     } else {
       stays or not @pyramid.places.has(one)
     }
+  }
+
+  // A doorway knocks off just those who don't fit it.
+  claim if @rooms_passed != old @rooms_passed
+      and every one: Acrobat { not gives_way(old self, self, one) } {
+    caught = misfits(shape, @gait.stance, (old self).room().doorway())
+    every one, _ in shape.places { @pyramid.places.has(one) == not caught.has(one) }
   }
 
   // Unless someone falls, the shape changes only by that beat.
@@ -174,6 +192,8 @@ pub fn Walk.advance(edit self, controls: Controls, step: Step) -> List<Event> {
 }
 
 fn Walk.move_along(edit self, controls: Controls, step: Step) {
+  claim identical(self, Walk { ..old self, gait: @gait })
+
   // Having just come through a doorway, they may be nearer to it than they can back up.
   furthest_back = min(@wall() - room_length + clearance, @gait.distance)
   @gait.advance(controls, F64(step) / 1000.0)
@@ -192,24 +212,49 @@ fn Walk.keep_leaning(edit self, lean: Side?) -> Event? {
 }
 
 fn Walk.bear_weight(edit self, step: Step) -> Event? {
-  // Whoever is overloaded trembles, and stays aboard only until their time is up.
-  claim every load in (old self).loads() {
-    if load.is_too_much() {
-      @strain.is_trembling(load.acrobat)
-        and @pyramid.places.has(load.acrobat)
-          == ((old @strain).trembled_ms(load.acrobat) < endurance_ms)
-    }
+  claim every one: Acrobat {
+    @strain.trembled_ms(one)
+      == if is_overloaded((old self).loads(), one) {
+        (old @strain).trembled_ms(one) + step
+      } else {
+        0
+      }
   }
 
-  // Weight drops nobody who hasn't already trembled for the whole time.
-  claim every one, _ in (old @pyramid).places {
-    @pyramid.places.has(one) or (old @strain).trembled_ms(one) >= endurance_ms
+  claim every one: Acrobat {
+    @pyramid.places.has(one)
+      == ((old @pyramid).places.has(one) and not gives_way(old self, self, one))
   }
 
-  @drop(@strain.bear(@loads(), step), :gave_way)
+  claim @falls.size >= (old @falls).size
+  claim if @falls.size == (old @falls).size
+      or every one: Acrobat { not gives_way(old self, self, one) } {
+    identical(@pyramid, old @pyramid)
+  }
+
+  borne = @loads()
+  prove every one, place in @pyramid.places {
+    place.row + 1 < @pyramid.height() or not is_overloaded(borne, one)
+  }
+
+  prove any _, place in @pyramid.places { place.row + 1 == @pyramid.height() }
+  spent = @strain.bear(borne, step)
+  prove spent.is_empty() or gives_way(old self, self, spent[0])
+  @drop(spent, :gave_way)
 }
 
 fn Walk.meet_wall(edit self) -> Event? {
+  claim identical(@gait.stance, (old @gait).stance) and @falls.size >= (old @falls).size
+  claim if @falls.size == (old @falls).size { identical(@pyramid, old @pyramid) }
+  claim if @rooms_passed == old @rooms_passed {
+    identical(@pyramid, old @pyramid)
+  } else {
+    caught = (old self).misfits()
+    every one: Acrobat {
+      @pyramid.places.has(one) == ((old @pyramid).places.has(one) and not caught.has(one))
+    }
+  }
+
   if @room() == :hall {
     @has_arrived = @gait.distance >= @wall() - clearance
     return if @has_arrived { :arrived } else { none }
@@ -234,9 +279,15 @@ fn Walk.hear_bell(self, step: Step) -> Event? {
 }
 
 fn Walk.drop(edit self, fallers: [Acrobat], mishap: Mishap) -> Event? {
+  proved require fallers.all_distinct(one => one)
+    and every one in fallers { @pyramid.places.has(one) }
+  proved require any one, _ in @pyramid.places { not fallers.has(one) }
   claim every one: Acrobat {
     @pyramid.places.has(one) == ((old @pyramid).places.has(one) and not fallers.has(one))
   }
+
+  claim @falls.size == (old @falls).size + fallers.size
+  claim if fallers.is_empty() { identical(self, old self) }
 
   if fallers.is_empty() { return none }
   distance = min(@gait.distance, @wall())

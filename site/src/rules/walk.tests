@@ -36,6 +36,14 @@ fn restack(edit walk: Walk, height: Int) {
   }
 }
 
+// A walk that has come to this shape, having lost whoever isn't in it.
+fn walk_with(pyramid: Pyramid, visitor: Visitor = :postie, rooms_passed: Int = 0) -> Walk {
+  var walk = Walk { visitor, rooms_passed, gait: Gait(F64(rooms_passed) * room_length + clearance) }
+  _ = walk.drop(Acrobat.all.filter(one => not pyramid.places.has(one)), :knocked_off)
+  walk.pyramid = pyramid
+  walk
+}
+
 // How a player who reads the hints takes a room: the rows, the beats of lean to the right, and
 // where to stand.
 table plan(room: Room) -> (Int, Int, F64) {
@@ -106,7 +114,7 @@ test "Bruno can hold a tower of six rows for four seconds" {
 test "weight tells in every room of every route" {
   visitor = each(Visitor.all)
   rooms_passed = each(0..visitor.route().size)
-  var walk = Walk { visitor, rooms_passed, gait: Gait(F64(rooms_passed) * room_length) }
+  var walk = walk_with(Pyramid.rehearsal(), visitor: visitor, rooms_passed: rooms_passed)
   restack(edit walk, 6)
   expect hold(edit walk, Controls {}, 4000).is_empty() and walk.strain.is_trembling(:bruno)
   expect hold(edit walk, Controls {}, 20) == [:fell([:bruno], :gave_way)]
@@ -140,7 +148,7 @@ test "a lean that's held goes on climbing to that side, a beat at a time" {
 test "a crouch takes off a row and a quick stop adds one, however few are aboard" {
   count = each(1..=10)
   height = each(1..=min(count, 6))
-  var walk = Walk { visitor: :postie, pyramid: Pyramid.stacked(Acrobat.all[..count], height) }
+  var walk = walk_with(Pyramid.stacked(Acrobat.all[..count], height))
   _ = hold(edit walk, forward, 200)
   var stopped = copy walk
   expect walk.perform(:crouch) == :crouched and stopped.perform(:stop) == :stacked
@@ -199,7 +207,7 @@ test "no shape is ever stuck, since steering finds a gap for some of the bottom 
   if pyramid.places.is_empty() { return }
   for visitor in [Visitor.neighbor, :impresario] {
     for rooms_passed in 0..visitor.doorway_count() {
-      var walk = Walk { visitor, pyramid, rooms_passed }
+      var walk = walk_with(pyramid, visitor: visitor, rooms_passed: rooms_passed)
       var has_gap = false
       for steer in List.filled(40, -1) + List.filled(80, 1) {
         if has_gap { break }
