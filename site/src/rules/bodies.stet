@@ -34,6 +34,7 @@ pub fn Stance.body(self, pyramid: Pyramid, acrobat: Acrobat) -> Area {
 pub fn misfits(pyramid: Pyramid, stance: Stance, doorway: Doorway) -> List<Acrobat> {
   claim every one in result { pyramid.places.has(one) }
   claim result.all_distinct(one => one)
+  claim never panics
 
   pyramid.aboard().filter(acrobat => not doorway.lets_through(stance.body(pyramid, acrobat)))
 }

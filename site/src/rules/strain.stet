@@ -27,6 +27,10 @@ pub spec fn is_overloaded(loads: [Load], acrobat: Acrobat) -> Bool {
 
 // Bears these loads for one step, and returns those who give way.
 pub fn Strain.bear(edit self, loads: [Load], step: Step) -> List<Acrobat> {
+  proved require every load in loads { load.kilos >= 0 }
+  proved require every one: Acrobat { @trembled_ms(one) + step <= Int.max_value() }
+  claim never panics
+
   // Everyone who's overloaded trembles, and a moment's relief is enough to recover.
   claim every one: Acrobat {
     @trembled_ms(one) == if is_overloaded(loads, one) { old @trembled_ms(one) + step } else { 0 }

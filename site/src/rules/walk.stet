@@ -19,6 +19,9 @@ pub const ring_interval_ms = 15_000
 // The troupe keeps this far from the wall behind it, and opens the front door from as far away.
 const clearance = 110.0
 
+// A browser counts exactly this far, which is some 285,000 years.
+type Milliseconds = Int where 0 <= it < 1 << 53
+
 pub type Mishap = knocked_off | gave_way
 
 // `from` and `distance` are where they were when it happened.
@@ -52,11 +55,12 @@ pub type Walk {
   pub readonly gait: Gait = Gait(clearance),
   pub readonly falls: List<Fall> = [],
   pub readonly rooms_passed: Int = 0,
-  pub readonly elapsed_ms: Int = 0,
+  pub readonly elapsed_ms: Milliseconds = 0,
   pub readonly has_arrived: Bool = false,
   next_beat_ms: Int = 0,
 }
   claim 0 <= @rooms_passed < @visitor.route().size
+  claim every one: Acrobat { @strain.trembled_ms(one) <= @elapsed_ms }
   // Someone always gets the door.
   claim not @pyramid.places.is_empty()
   // Each acrobat is either aboard, or has fallen just once.
@@ -77,11 +81,19 @@ pub type Walk {
     if old @has_arrived { identical(self, old self) }
   }
 
-pub fn Walk.new(visitor: Visitor) -> Walk { Walk { visitor } }
+pub fn Walk.new(visitor: Visitor) -> Walk {
+  claim never panics
+
+  Walk { visitor }
+}
 
 pub fn Walk.room(self) -> Room { @visitor.route()[@rooms_passed] }
 
-pub fn Walk.score(self) -> Score { Score { aboard: @pyramid.places.size, ms: @elapsed_ms } }
+pub fn Walk.score(self) -> Score {
+  claim never panics
+
+  Score { aboard: @pyramid.aboard().size, ms: @elapsed_ms }
+}
 
 // The distance of the next doorway.
 pub fn Walk.wall(self) -> F64 { F64(@rooms_passed + 1) * room_length }
@@ -91,7 +103,11 @@ fn Walk.balance(self) -> Percent {
   (50.0 + @gait.stance.sway * 8.0).round().to_int_clamped(0, 100)
 }
 
-pub fn Walk.loads(self) -> List<Load> { loads(@pyramid, @balance()) }
+pub fn Walk.loads(self) -> List<Load> {
+  claim never panics
+
+  loads(@pyramid, @balance())
+}
 
 // What the scales under the bottom row show, from left to right.
 pub fn Walk.scales(self) -> List<Load> {
@@ -108,6 +124,8 @@ pub fn Walk.misfits(self) -> List<Acrobat> { misfits(@pyramid, @gait.stance, @ro
 
 pub fn Walk.perform(edit self, move: Move) -> Event? {
   spec height = (old @pyramid).height()
+  claim never panics
+  claim terminates
   claim old @has_arrived or match move {
     :lean(side) => is_beat(old @pyramid, @pyramid, side)
     :crouch => @pyramid.height() == if height > 2 { height - 1 } else { height }
@@ -152,6 +170,8 @@ spec fn gives_way(before: Walk, after: Walk, acrobat: Acrobat) -> Bool {
 
 pub fn Walk.advance(edit self, controls: Controls, step: Step) -> List<Event> {
   spec shape = shape_in_step(old self, controls, step)
+  claim never panics except [Walk.tick]
+  claim terminates
   claim old @has_arrived or @elapsed_ms == old @elapsed_ms + step
 
   // Whoever is overloaded trembles, in every room, and nobody else does.
@@ -185,11 +205,13 @@ pub fn Walk.advance(edit self, controls: Controls, step: Step) -> List<Event> {
   claim if not old @has_arrived and @falls.size == (old @falls).size { identical(@pyramid, shape) }
 
   if @has_arrived { return [] }
-  @elapsed_ms += step
+  @tick(step)
   @move_along(controls, step)
   events = [@keep_leaning(controls.lean), @bear_weight(step), @meet_wall(), @hear_bell(step)]
   events.filter_map(event => event)
 }
+
+fn Walk.tick(edit self, step: Step) { @elapsed_ms += step }
 
 fn Walk.move_along(edit self, controls: Controls, step: Step) {
   claim identical(self, Walk { ..old self, gait: @gait })
@@ -212,6 +234,8 @@ fn Walk.keep_leaning(edit self, lean: Side?) -> Event? {
 }
 
 fn Walk.bear_weight(edit self, step: Step) -> Event? {
+  proved require every one: Acrobat { @strain.trembled_ms(one) + step <= @elapsed_ms }
+  claim never panics
   claim every one: Acrobat {
     @strain.trembled_ms(one)
       == if is_overloaded((old self).loads(), one) {
@@ -244,6 +268,7 @@ fn Walk.bear_weight(edit self, step: Step) -> Event? {
 }
 
 fn Walk.meet_wall(edit self) -> Event? {
+  claim never panics
   claim identical(@gait.stance, (old @gait).stance) and @falls.size >= (old @falls).size
   claim if @falls.size == (old @falls).size { identical(@pyramid, old @pyramid) }
   claim if @rooms_passed == old @rooms_passed {
@@ -286,6 +311,7 @@ fn Walk.drop(edit self, fallers: [Acrobat], mishap: Mishap) -> Event? {
     @pyramid.places.has(one) == ((old @pyramid).places.has(one) and not fallers.has(one))
   }
 
+  claim never panics
   claim @falls.size == (old @falls).size + fallers.size
   claim if fallers.is_empty() { identical(self, old self) }
 
