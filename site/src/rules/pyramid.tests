@@ -18,6 +18,11 @@ pub fn sketch(pyramid: Pyramid) -> List<Text> {
   lines
 }
 
+// A pyramid with someone in each of these places.
+pub fn standing_in(shape: [Place]) -> Pyramid {
+  Pyramid { places: Map.of(List.filled_by(shape.size, i => i), i => (Acrobat.all[i], shape[i])) }
+}
+
 test "the rehearsal is a classic pyramid, with the sturdiest under its middle" {
   expect sketch(Pyramid.rehearsal()) == ["   P", "  L R", " S K Y", "T B O M"]
 }

@@ -1,4 +1,7 @@
 import ./loads
+import ./places { Place, place_width }
+import ./pyramid { standing_in }
+import ./shapes { widest_span }
 
 const forward = Controls { stride: 1 }
 
@@ -154,6 +157,20 @@ test "a crouch takes off a row and a quick stop adds one, however few are aboard
   expect walk.perform(:crouch) == :crouched and stopped.perform(:stop) == :stacked
   expect walk.pyramid.height() == [1, 2, 2, 3, 4, 5][height - 1]
   expect stopped.pyramid.height() == min([2, 3, 4, 5, 6, 6][height - 1], count)
+}
+
+test "any shape can be steered from wall to wall and no further, even the widest" {
+  widest =
+    standing_in([Place { row: 0, slot: 0 }, Place { row: 0, slot: widest_span / place_width }])
+  leaning = loads.after([:crouch, :crouch, :lean(:left), :lean(:left), :lean(:left)])
+  var walk = walk_with(each(widest, leaning, Pyramid.rehearsal()))
+  for steer in [-1, 1, -1] {
+    _ = hold(edit walk, Controls { steer }, 3200)
+    xs = walk.pyramid.places.values()
+      .map(place => F64(steer) * (F64(place.x() - walk.pyramid.middle) + walk.gait.stance.x))
+    expect (xs.max() else 0.0) == half_width - 2.0 * body_half_width
+    expect (xs.min() else 0.0) > -half_width + 2.0 * body_half_width
+  }
 }
 
 test "a stop from a standstill stacks nobody" {
