@@ -32,6 +32,10 @@ pub fn Records.enter(edit self, score: Score, visitor: Visitor) {
     @best(visitor) is some(after) and after.stars(visitor) >= before.stars(visitor)
   }
 
+  // The record is then this walk or the earlier one, and has at least this walk's stars.
+  claim @best(visitor) == score or @best(visitor) == (old self).best(visitor)
+  claim @best(visitor) is some(after) and after.stars(visitor) >= score.stars(visitor)
+
   if not @is_beaten_by(score, visitor) { return }
   match visitor {
     :postie => @postie = score
