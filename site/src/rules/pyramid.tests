@@ -61,6 +61,22 @@ test "any number of acrobats can be stacked to any height that they can reach" {
   }
 }
 
+test "a crouch or a quick stop tidies away any lean, with the sturdiest lowest" (
+  moves: List<Move>,
+) {
+  var pyramid = after(moves)
+  if pyramid.places.is_empty() { return }
+  if each(true, false) { pyramid.crouch() } else { pyramid.stack_higher() }
+  expect pyramid == Pyramid.stacked(pyramid.aboard(), pyramid.height())
+  rows = pyramid.aboard().map(one => pyramid.places[one].row)
+  expect rows == rows.sorted()
+
+  // They're steered by the middle of the bottom row, and nobody hangs far out past its ends.
+  floor = pyramid.places.values().filter(place => place.row == 0).map(place => place.x())
+  expect floor.sum() == pyramid.middle * floor.size
+  expect pyramid.places.all((_, place) => (place.x() - pyramid.middle).abs() <= 30 * floor.size)
+}
+
 test "a lean sends the top performers toward that side, a place at a time" {
   var pyramid = Pyramid.rehearsal()
   expect pyramid.lean(:right)

@@ -1,5 +1,5 @@
 import ./acrobats { Acrobat }
-import ./loads { after }
+import ./loads { Move, after }
 
 test "a shape is named for how it looks" {
   expect shape_of(after([])) == :great_pyramid
@@ -20,4 +20,30 @@ test "each star has its own limit" {
   expect Score { aboard: 10, ms: 61_000 }.stars(:neighbor) == 3
   expect Score { aboard: 7, ms: 61_000 }.stars(:postie) == 1
   expect Score { aboard: 6, ms: 61_000 }.stars(:postie) == 0
+}
+
+test "a shape is named just as well on either side, and at the edges of each name" {
+  lean = Move.lean(each(:left, :right))
+  expect shape_of(after([lean, lean])) == :leaning_tower
+
+  // Two beats to the right leave the upper rows just half a place over, which isn't yet lopsided.
+  right = Move.lean(:right)
+  expect shape_of(after([:crouch, right, right])) == :haystack
+  expect shape_of(after([:crouch, right, right, right])) == :landslide
+
+  expect shape_of(after([:stack_higher, :stack_higher])) == :chimney
+  expect shape_of(Pyramid.stacked(Acrobat.all[..3], 2)) == :small_pyramid
+  expect shape_of(Pyramid.stacked(Acrobat.all[..2], 2)) == :hedge
+
+  // Six in three rows have the number for a triangle, but one is on a single shoulder.
+  expect shape_of(after([:lose(:tiny), :lose(:sven), :lose(:pip), :lose(:magda)])) == :haystack
+}
+
+test "nine aboard aren't everyone, and each visitor has their own patience" {
+  (visitor, ms) =
+    each((Visitor.postie, 60_999), (Visitor.neighbor, 75_999), (Visitor.impresario, 90_999))
+  expect Star.all.filter(star => Score { aboard: 9, ms }.earns(star, visitor))
+    == [:crowd, :punctual]
+  expect Star.all.filter(star => Score { aboard: 10, ms: ms + 1 }.earns(star, visitor))
+    == [:crowd, :everyone]
 }

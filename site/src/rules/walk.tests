@@ -107,6 +107,90 @@ test "a bottom row that misses the doorway altogether bounces off the wall" {
   expect walk.rooms_passed == 0 and walk.falls.is_empty()
 }
 
+test "after a bump they're thrown back, and can steer round and try again" {
+  var walk = Walk(:postie)
+  _ = hold(edit walk, Controls { steer: -1 }, 3000)
+  expect any _ in 0..500 { walk.advance(forward, 20).has(:bumped) }
+  _ = hold(edit walk, Controls {}, 1000)
+  expect 20.0 < walk.wall() - walk.gait.distance < 40.0
+  steer_to(edit walk, 80.0)
+  expect walk_through(edit walk) == [:cleared]
+}
+
+test "they bounce even if someone higher up would fit, but one of the bottom row is enough" {
+  // The piano stands on the right, with room to pass over it.
+  var walk =
+    walk_with(Pyramid.stacked([:bruno, :olga, :pip], 2), visitor: :impresario, rooms_passed: 6)
+  steer_to(edit walk, 110.0)
+  expect walk.misfits() == [:bruno, :olga] and walk_through(edit walk).has(:bumped)
+  steer_to(edit walk, 30.0)
+  expect walk_through(edit walk) == [:fell([:olga], :knocked_off)]
+}
+
+test "a doorway has no effect until they reach it, in any room" {
+  visitor = each(Visitor.all)
+  rooms_passed = each(0..visitor.doorway_count())
+  var walk = walk_with(Pyramid.rehearsal(), visitor: visitor, rooms_passed: rooms_passed)
+  (wall, marked) = (F64(rooms_passed + 1) * 760.0, walk.misfits())
+  events = walk_through(edit walk)
+  expect events == [if marked.is_empty() { :cleared } else { :fell(marked, :knocked_off) }]
+  expect walk.rooms_passed == rooms_passed + 1 and wall <= walk.gait.distance < wall + 5.0
+}
+
+test "they can back up, but not as far as the wall behind them" {
+  var walk = walk_with(Pyramid.rehearsal(), rooms_passed: each(0, 2))
+  start = walk.gait.distance
+  _ = hold(edit walk, forward, 2000)
+  _ = hold(edit walk, Controls { stride: -1 }, 4000)
+  expect walk.gait.distance == start
+
+  // Pushing against a wall isn't moving.
+  expect walk.perform(:stop) == :too_slow
+  _ = hold(edit walk, Controls { steer: 1 }, 3000)
+  expect walk.perform(:stop) == :too_slow
+}
+
+test "the door opens only when they've crossed the hall, and nobody has to fit it" {
+  var walk = walk_with(Pyramid.rehearsal(), rooms_passed: 5)
+  expect hold(edit walk, Controls { steer: 1 }, 3000).is_empty()
+  expect walk_through(edit walk) == [:arrived] and walk.falls.is_empty()
+  expect 105.0 < walk.wall() - walk.gait.distance <= 110.0
+  expect walk.score() == Score { aboard: 10, ms: walk.elapsed_ms }
+}
+
+test "a fall records how, where and when it happened" {
+  var walk = walk_with(Pyramid.rehearsal(), rooms_passed: 1)
+  _ = walk_through(edit walk)
+  expect walk.falls == [
+    Fall {
+      acrobat: :pip,
+      mishap: :knocked_off,
+      room: :attic,
+      from: Point { x: 0.0, y: 210.0 },
+      distance: 1520.0,
+      at_ms: walk.elapsed_ms,
+    },
+  ]
+}
+
+test "when weight and a doorway tell in the same step, each takes only its own" {
+  var walk = walk_with(loads.after([:stack_higher, :stack_higher]), rooms_passed: 1)
+  _ = hold(edit walk, Controls {}, 4000)
+  walk.gait = Gait(walk.wall())
+  var unmarked = copy walk
+  unmarked.pyramid.lose([:bruno])
+  caught = unmarked.misfits()
+  expect walk.advance(forward, 20) == [:fell([:bruno], :gave_way), :fell(caught, :knocked_off)]
+  expect walk.pyramid.places.size == 9 - caught.size
+}
+
+test "a held lean sways the weight onto that side" {
+  var walk = walk_with(Pyramid.stacked([:bruno, :olga, :lola], 2))
+  (lean, kilos) = each((Side.left, [98 + 32, 91 + 22]), (Side.right, [98 + 23, 91 + 31]))
+  for _ in 0..100 { walk.gait.advance(Controls { lean }, 0.02) }
+  expect walk.scales().map(load => load.kilos) == kilos
+}
+
 test "Bruno can hold a tower of six rows for four seconds" {
   var walk = Walk(:postie)
   restack(edit walk, 6)
