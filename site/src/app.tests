@@ -1,5 +1,5 @@
 import test_tabs { BrowserTab, css, open_blank_tab, open_tab, wait }
-import ./player { hold, marked, set_off, spot, tap_keys }
+import ./player { carried, hold, marked, set_off, spot, tap_keys }
 
 with test_tabs
 
@@ -227,12 +227,6 @@ test "a phone has room for every control" {
   for box in tab.bounding_boxes(css("button")) {
     expect box.x >= 0.0 and box.x + box.width <= 360.0 and box.y + box.height <= 640.0
   }
-}
-
-// How far steering and sway have carried an acrobat to the right.
-fn carried(tab: BrowserTab, name: Str) -> F64 {
-  transform = tab.attribute(css("g:has(> [data-acrobat={name}])"), "transform") else ""
-  transform.replace("translate(", "").cut(' ').0.to_float() else panic("{name} isn't drawn")
 }
 
 test "steering leaves the top behind for a moment, and a mark stays on its acrobat" {

@@ -45,3 +45,15 @@ pub fn Held.controls(self) -> Controls {
 fn Held.axis(self, less: Button, more: Button) -> Int {
   (if @has(more) { 1 } else { 0 }) - (if @has(less) { 1 } else { 0 })
 }
+
+test "opposite buttons cancel out, and a button stays down until every finger lets go" {
+  var held = Held {}
+  for i, button in [Button.back, :left, :lean_left] { held.buttons[:pointer(i)] = button }
+  expect held.controls() == Controls { stride: -1, steer: -1, lean: :left }
+  for button in Button.all { held.buttons[:key(button.name)] = button }
+  expect held.controls() == Controls {}
+  held.buttons.retain((finger, _) => finger is :key(_))
+  expect held.controls() == Controls {}
+  held.buttons.retain((_, button) => button is not (:back | :left | :lean_left))
+  expect held.controls() == Controls { stride: 1, steer: 1, lean: :right }
+}

@@ -2,12 +2,12 @@
 import test_tabs { BrowserTab, becomes_true, css, open_tab, wait }
 import ./rules/acrobats { Acrobat }
 
-// Opens the page, and sets off to answer the postie. The sound is off, since the simulated browser
+// Opens the page, and sets off to answer a visitor. The sound is off, since the simulated browser
 // has none, and is much quicker than Chromium.
-pub fn set_off() -> BrowserTab {
+pub fn set_off(visitor: Str = "The postie") -> BrowserTab {
   tab = open_tab("/")
   tab.store(:local, "muted", "true")
-  tab.click("The postie")
+  tab.click(visitor)
   tab
 }
 
@@ -16,6 +16,12 @@ pub fn spot(tab: BrowserTab, name: Str) -> Text {
   style = tab.attribute(css("[data-acrobat={name}]"), "style") else panic("{name} isn't aboard")
   (_, numbers) = style.cut('(')
   (numbers else "").cut(')').0.replace("px", "")
+}
+
+// How far steering and sway have carried an acrobat to the right.
+pub fn carried(tab: BrowserTab, name: Str) -> F64 {
+  transform = tab.attribute(css("g:has(> [data-acrobat={name}])"), "transform") else ""
+  transform.replace("translate(", "").cut(' ').0.to_float() else panic("{name} isn't drawn")
 }
 
 pub fn hold(tab: BrowserTab, key: Str, time: Duration) {

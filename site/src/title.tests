@@ -40,6 +40,7 @@ test "giving up goes back to a whole pyramid, and sets no record" {
   wait(3500ms)
   tab.press("escape")
   tab.click("Back upstairs")
+  expect tab.is_visible("Who’s ringing?")
   expect tab.count(css(".rider")) == 10 and tab.count(css(".won")) == 0
 }
 

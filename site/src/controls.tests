@@ -1,0 +1,108 @@
+// Every key and every button on the screen, followed through to what the page draws.
+import test_tabs { BrowserTab, css, wait }
+import ./player { carried, hold, marked, set_off, spot, tap_keys }
+import ./rules/acrobats { Acrobat }
+
+with test_tabs
+
+type Hand = keyboard | mouse
+
+fn push(tab: BrowserTab, hand: Hand, key: Str, label: Str, time: Duration) {
+  if hand == :keyboard { return hold(tab, key, time) }
+  tab.point_at(label, 10.0, 10.0)
+  tab.pointer_down()
+  wait(time)
+  tab.pointer_up()
+}
+
+// How large the far wall is drawn, which grows as they walk toward it.
+fn nearness(tab: BrowserTab) -> F64 {
+  transform = tab.attribute(css(".room-studio > g:has(> .gloom)"), "transform") else ""
+  (transform.cut_text("scale(").1 else "").cut(')').0.to_float() else panic("there's no far wall")
+}
+
+test "the feet go on, back, left and right" {
+  (hand, tab) = (each(Hand.all), set_off())
+  start = nearness(tab)
+  push(tab, hand, "up", "Walk", 500ms)
+  expect nearness(tab) > start + 0.02
+  push(tab, hand, "down", "Back up", 1500ms)
+  expect nearness(tab) == start and carried(tab, "bruno") == 0.0
+  push(tab, hand, "left", "Steer left", 500ms)
+  expect -65.0 < carried(tab, "bruno") < -50.0
+  push(tab, hand, "right", "Steer right", 1s)
+  expect 50.0 < carried(tab, "bruno") < 65.0 and nearness(tab) == start
+}
+
+test "a lean that's held keeps them climbing to that side, until it's let go" {
+  (key, label, pip) = each(("a", "Lean left", "-90, -140"), ("d", "Lean right", "90, -140"))
+  (hand, tab) = (each(Hand.all), set_off())
+  push(tab, hand, key, label, 650ms)
+  expect spot(tab, "pip") == pip
+  shape = Acrobat.all.map(one => spot(tab, one.name))
+  wait(1s)
+  expect Acrobat.all.map(one => spot(tab, one.name)) == shape
+}
+
+test "a crouch or a stop that's held is just one" {
+  (hand, tab) = (each(Hand.all), set_off())
+  push(tab, hand, "s", "Crouch", 1s)
+  expect tab.count(css(".scale")) == 5
+  tab.key_down("up")
+  wait(300ms)
+  push(tab, hand, "w", "Stop short", 1s)
+  expect tab.count(css(".scale")) == 4
+}
+
+test "a key and the mouse on one button keep it down until both let go" {
+  tab = set_off()
+  tab.key_down("up")
+  push(tab, :mouse, "up", "Walk", 100ms)
+  expect tab.count(css(".down")) == 1 and tab.name_of(css(".down")) == "Walk"
+  tab.key_up("up")
+  expect tab.count(css(".down")) == 0
+}
+
+test "the browser's own shortcuts are left alone, and let go of what's held" {
+  tab = set_off()
+  tab.key_down("up")
+  tab.press(each("ctrl+s", "meta+s", "alt+s"))
+  expect tab.count(css(".scale")) == 4 and tab.count(css(".down")) == 0
+  tab.key_repeat("up")
+  expect tab.count(css(".down")) == 1
+}
+
+test "a pause neither uses up a trembling acrobat's time nor gives them more" {
+  tab = set_off()
+  tap_keys(tab, "s a a a a")
+  wait(3s)
+  tab.press("escape")
+  wait(10s)
+  tab.press("escape")
+  wait(900ms)
+  expect marked(tab, "trembling") == ["pip"] and marked(tab, "fallen").is_empty()
+  wait(250ms)
+  expect marked(tab, "fallen") == ["pip"]
+}
+
+test "a screen that stutters slows the game, and never cuts the trembling short" {
+  tab = set_off()
+  tab.set_frame_rate(10)
+  tap_keys(tab, "s a a a a")
+  wait(7700ms)
+  expect marked(tab, "trembling") == ["pip"] and marked(tab, "fallen").is_empty()
+  wait(700ms)
+  expect marked(tab, "fallen") == ["pip"]
+}
+
+test "starting over lets go of the keys, and keeps the same visitor" {
+  tab = set_off(visitor: "Mrs. Pruitt")
+  tap_keys(tab, "s a a a a")
+  tab.key_down("up")
+  wait(1s)
+  tab.click("Pause")
+  tab.click("Start over")
+  wait(4s)
+  expect tab.is_visible("Doorway 1 of 7") and tab.texts(css(".figures"))[0] == "10 aboard 690 kg"
+  expect marked(tab, "trembling").is_empty() and tab.count(css(".down")) == 0
+}
