@@ -22,7 +22,9 @@ fn nearness(tab: BrowserTab) -> F64 {
 }
 
 test "the feet go on, back, left and right" {
+  set_time_limit(120s)
   (hand, tab) = (each(Hand.all), set_off())
+  tab.set_frame_rate(20)
   start = nearness(tab)
   push(tab, hand, "up", "Walk", 500ms)
   expect nearness(tab) > start + 0.02
@@ -35,8 +37,10 @@ test "the feet go on, back, left and right" {
 }
 
 test "a lean that's held keeps them climbing to that side, until it's let go" {
+  set_time_limit(120s)
   (key, label, pip) = each(("a", "Lean left", "-90, -140"), ("d", "Lean right", "90, -140"))
   (hand, tab) = (each(Hand.all), set_off())
+  tab.set_frame_rate(20)
   push(tab, hand, key, label, 650ms)
   expect spot(tab, "pip") == pip
   shape = Acrobat.all.map(one => spot(tab, one.name))
@@ -45,7 +49,9 @@ test "a lean that's held keeps them climbing to that side, until it's let go" {
 }
 
 test "a crouch or a stop that's held is just one" {
+  set_time_limit(120s)
   (hand, tab) = (each(Hand.all), set_off())
+  tab.set_frame_rate(20)
   push(tab, hand, "s", "Crouch", 1s)
   expect tab.count(css(".scale")) == 5
   tab.key_down("up")

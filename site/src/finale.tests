@@ -14,6 +14,8 @@ test "following the hints brings all ten to the door, in the shape that they arr
   expect Acrobat.all.map(one => spot(tab, one.name)) == shape
   expect tab.has_text(css(".tally"), "10 of 10 aboard") and tab.count(css(".earned")) == 3
   expect tab.count(css(".lost")) == 0
+  expect tab.texts(css("blockquote"))
+    == ["“I only need one of you to sign. I saw one like it in Pisa.”"]
 }
 
 test "charging straight ahead leaves a trail, and the visitor sees only who is left" {
@@ -27,6 +29,9 @@ test "charging straight ahead leaves a trail, and the visitor sees only who is l
       + "Olga, Magda, Yuki and Remy in the linen room; Lola on the landing.",
   ]
   expect tab.count(css(".rider")) == 3
+  expect ["bruno", "kofi", "sven"].all(name => tab.count(css("[data-acrobat={name}]")) == 1)
+  expect tab.name_of(css("svg.doorstep")) == "Bruno, Kofi and Sven at the open door"
+  expect tab.has_text(css("blockquote"), "The label says ten of you.")
   expect tab.texts(css(".earned")) == ["Won: Answered in time"]
 }
 
@@ -45,4 +50,19 @@ test "the best score is kept, and a worse one doesn't replace it" {
   expect tab.is_visible("Doorway 1 of 7")
   tab.reload()
   expect tab.texts(css(".record")) == ["Best: 3 aboard in 0:19", "7 doorways", "9 doorways"]
+}
+
+test "two tabs that reach the door together each keep their own visitor's record" {
+  set_time_limit(120s)
+  (first, second) = (set_off(), set_off(visitor: "Mrs. Pruitt"))
+  for tab in [first, second] { tab.set_frame_rate(20) }
+
+  second.key_down("up")
+  wait(6600ms)
+  first.key_down("up")
+  wait(21s)
+  expect first.is_visible("The postie beholds") and second.is_visible("Mrs. Pruitt beholds")
+  first.reload()
+  expect first.texts(css(".record"))
+    == ["Best: 3 aboard in 0:25", "Best: 1 aboard in 0:25", "9 doorways"]
 }

@@ -116,3 +116,14 @@ pub fn left_behind(falls: [Fall]) -> Text {
 
   "Left behind: {parts.join("; ")}."
 }
+
+test "a visitor's first words depend on whether the troupe is late, and then on whether it's whole" {
+  visitor = each(Visitor.all)
+  limit = visitor.patience_seconds * 1000 + 999
+  for aboard in [9, 10] {
+    expect greeting(visitor, Score { aboard, ms: limit })
+      == first_words(visitor, aboard == 10, false)
+    expect greeting(visitor, Score { aboard, ms: limit + 1 })
+      == first_words(visitor, aboard == 10, true)
+  }
+}

@@ -1,0 +1,139 @@
+// What the page draws to warn the player, read back and compared with the rules.
+import test_tabs { BrowserTab, css, wait }
+import ./player { carried, hold, marked, set_off, tap_keys, walk_to }
+import ./rules/acrobats { Acrobat }
+import ./rules/loads { Move, after, loads }
+
+with test_tabs
+
+fn looking(tab: BrowserTab, mood: Str) -> List<Text> {
+  Acrobat.all
+    .filter(one => tab.count(css(".rider .costume-{one.name}.{mood}")) > 0)
+    .map(one => "{one.name}")
+}
+
+table key_for(move: Move) -> Str {
+  :crouch       => "s"
+  :lean(:left)  => "a"
+  :lean(:right) => "d"
+  else          => "w"
+}
+
+test "in every lean of every height, the marks, the warning and the scales show the true loads" {
+  set_time_limit(120s)
+  stacking = each(
+    [Move.crouch, :crouch][..],
+    [Move.crouch],
+    [],
+    [Move.stack_higher],
+    [Move.stack_higher, :stack_higher],
+  )
+  lean = Move.lean(each(:left, :right))
+  tab = set_off()
+  tab.set_frame_rate(20)
+  for move in stacking {
+    hold(tab, "up", 450ms)
+    tab.press(key_for(move))
+  }
+
+  for beats in 0..8 {
+    wait(200ms)
+    borne = loads(after(stacking + List.filled(beats, lean)), 50)
+    overloaded = borne.filter(load => load.kilos > load.acrobat.kilos + load.acrobat.strength)
+    names = overloaded.map(load => "{load.acrobat.name}")
+    expect marked(tab, "trembling") == names and looking(tab, "straining") == names
+    expect tab.count(css(".urgent")) == min(names.size, 1)
+    expect overloaded.all(load => tab.has_text(css(".urgent"), load.acrobat.title))
+
+    floor = borne.filter(load => load.place.row == 0).sorted_by(load => load.place.slot)
+    expect tab.texts(css(".scale")) == floor.map(load => "{load.kilos} kg")
+    expect tab.texts(css(".scale.overloaded"))
+      == floor.filter(load => overloaded.has(load)).map(load => "{load.kilos} kg")
+    tab.press(key_for(lean))
+  }
+}
+
+test "in a later room too they tremble, give way, and are seen to fall" {
+  set_time_limit(120s)
+  tab = set_off()
+  hold(tab, "right", 500ms)
+  walk_to(tab, "The attic")
+  tap_keys(tab, "s a a a a")
+  wait(3900ms)
+  expect marked(tab, "trembling") == ["pip"] and tab.is_visible(css("[data-trembling=pip] .dial"))
+  expect tab.texts(css(".commentary")) == ["Pip is trembling! Crouch to share the load."]
+  wait(300ms)
+  expect marked(tab, "fallen") == ["pip"] and tab.count(css("[data-acrobat=pip]")) == 0
+  expect tab.texts(css(".figures"))[0] == "9 aboard 652 kg"
+}
+
+test "the marks cover every row, and whoever has one looks worried" {
+  tab = set_off()
+  hold(tab, "left", 600ms)
+  wait(2s)
+  misfits: List<Text> = ["bruno", "tiny", "kofi", "sven", "lola", "pip"]
+  expect marked(tab, "misfit") == misfits and looking(tab, "worried") == misfits
+  hold(tab, "up", 3200ms)
+  expect marked(tab, "fallen") == misfits
+  expect tab.texts(css(".commentary")) == ["Bruno, Tiny, Kofi, Sven, Lola and Pip didn’t fit."]
+}
+
+test "someone who trembles and won't fit has both marks" {
+  tab = set_off()
+  tap_keys(tab, "s a a a a")
+  wait(100ms)
+  expect marked(tab, "trembling") == ["pip"] and marked(tab, "misfit").has("pip")
+}
+
+test "each scale is under the one whose load it shows" {
+  tab = set_off()
+  hold(tab, "right", 500ms)
+  wait(4s)
+  for (load, x) in [("139 kg", -90.0), ("220 kg", -30.0), ("207 kg", 30.0), ("124 kg", 90.0)] {
+    expect tab.attribute(css(".scale", text: load), "transform")
+      == "translate({(carried(tab, "bruno") + x).to_fixed(1)} 24.0)"
+  }
+}
+
+test "the outline shows what's in the way, and the hall has none" {
+  set_time_limit(120s)
+  tab = set_off(visitor: "The impresario")
+  tab.set_frame_rate(20)
+  expect tab.attribute(css(".blocked"), "d") == ""
+  walk_to(tab, "The landing")
+  expect tab.attribute(css(".blocked"), "d")
+    == "M-121.0 -190.0 -92.0 -262.0 -65.0 -262.0 -65.0 -500.0 -61.0 -500.0 -61.0 -262.0 -34.0 -262.0 -5.0 -190.0Z"
+
+  tab.reload()
+  tab.click("The postie")
+  for room in ["The attic", "The linen room", "The landing", "The stairs", "The front hall"] {
+    expect tab.count(css(".guide")) == 1
+    walk_to(tab, room)
+  }
+
+  expect tab.count(css(".guide")) == 0 and tab.is_visible("Nearly there")
+  expect tab.texts(css(".hint")) == ["Strike a pose, and walk up to the door."]
+}
+
+test "the commentary tells of a bump, a clear doorway and giving way" {
+  set_time_limit(120s)
+  tab = set_off()
+  hold(tab, "left", 2s)
+  hold(tab, "up", 3200ms)
+  expect tab.texts(css(".commentary")) == ["Oof! That’s the wall. Steer to the doorway."]
+  hold(tab, "right", 2050ms)
+  wait(1s)
+  walk_to(tab, "The attic")
+  expect tab.texts(css(".commentary")) == ["Hup! Nobody touched the sides."]
+  tap_keys(tab, "s a a a a")
+  wait(4200ms)
+  expect tab.texts(css(".commentary")) == ["Pip gave way."]
+}
+
+test "the bar shows how much patience is left" {
+  tab = set_off(visitor: "Mrs. Pruitt")
+  wait(2s)
+  expect tab.attribute(css("progress"), "max") == "75000"
+  left = (tab.attribute(css("progress"), "value") else "").to_int() else 0
+  expect 72_950 <= left <= 73_100
+}
