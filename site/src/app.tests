@@ -1,5 +1,5 @@
 import test_tabs { BrowserTab, css, open_blank_tab, open_tab, wait }
-import ./player { carried, hold, marked, set_off, spot, tap_keys }
+import ./player { carried, hold, marked, scales, set_off, spot, tap_keys }
 
 with test_tabs
 
@@ -77,6 +77,7 @@ test "under six rows, Bruno trembles before he gives way" {
   expect marked(tab, "trembling") == ["bruno"] and marked(tab, "fallen").is_empty()
   expect tab.count(css(".costume-bruno.straining")) == 1
   expect 50 < ms_on_dial(tab, "bruno") < 170
+  expect tab.attribute(css(".time-left"), "pathLength") == "4000"
   expect tab.texts(css(".scale.overloaded")) == ["443 kg"]
   expect tab.is_visible("Bruno is trembling! Crouch to share the load.")
   wait(200ms)
@@ -197,10 +198,6 @@ test "the outline is the next doorway's, at the troupe's own size" {
   tab = set_off()
   hold(tab, "up", 3200ms)
   expect tab.attribute(css(".chalk"), "d") == "M-215.0 0.0 -215.0 -256.0 185.0 -256.0 185.0 0.0Z"
-}
-
-fn scales(tab: BrowserTab) -> List<Int> {
-  tab.texts(css(".scale")).map(text => text.cut(' ').0.to_int() else panic("a scale has no number"))
 }
 
 test "a lean that's held moves the weight over, and the scales add up at every frame" {

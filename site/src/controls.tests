@@ -60,6 +60,18 @@ test "a crouch or a stop that's held is just one" {
   expect tab.count(css(".scale")) == 4
 }
 
+test "each button shows the key that presses it" {
+  tab = set_off()
+  for (key, shown) in [
+    ("w", "W"), ("a", "A"), ("s", "S"), ("d", "D"), ("up", "↑"), ("down", "↓"), ("left", "←"),
+    ("right", "→"),
+  ] {
+    tab.key_down(key)
+    expect tab.texts(css(".down .key")) == [shown]
+    tab.key_up(key)
+  }
+}
+
 test "a key and the mouse on one button keep it down until both let go" {
   tab = set_off()
   tab.key_down("up")

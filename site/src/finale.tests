@@ -62,7 +62,22 @@ test "two tabs that reach the door together each keep their own visitor's record
   first.key_down("up")
   wait(21s)
   expect first.is_visible("The postie beholds") and second.is_visible("Mrs. Pruitt beholds")
-  first.reload()
+  first.click("Back upstairs")
   expect first.texts(css(".record"))
     == ["Best: 3 aboard in 0:25", "Best: 1 aboard in 0:25", "9 doorways"]
+}
+
+test "a patient visitor is judged by their own clock, and is the one who rings once more" {
+  set_time_limit(120s)
+  tab = set_off(visitor: "Mrs. Pruitt")
+  tab.set_frame_rate(20)
+  wait(40s)
+  tab.key_down("up")
+  wait(23s)
+  expect tab.is_visible("The front hall") and tab.count(css(".late")) == 0
+  wait(4s)
+  expect tab.texts(css(".tally")) == ["1 of 10 aboard, in 1:05"]
+  expect tab.texts(css(".earned")) == ["Won: Answered in time"]
+  tab.click("Once more")
+  expect tab.is_visible("Doorway 1 of 7") and tab.count(css(".down")) == 0
 }

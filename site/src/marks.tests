@@ -1,8 +1,12 @@
 // What the page draws to warn the player, read back and compared with the rules.
 import test_tabs { BrowserTab, css, wait }
-import ./player { carried, hold, marked, set_off, tap_keys, walk_to }
+import ./art/camera { path_of }
+import ./player { carried, hold, marked, scales, set_off, stop_short, tap_keys, walk_to }
 import ./rules/acrobats { Acrobat }
+import ./rules/bodies { Stance }
+import ./rules/house { Room }
 import ./rules/loads { Move, after, loads }
+import ./rules/visitors { Visitor }
 
 with test_tabs
 
@@ -78,6 +82,33 @@ test "the marks cover every row, and whoever has one looks worried" {
   expect tab.texts(css(".commentary")) == ["Bruno, Tiny, Kofi, Sven, Lola and Pip didn’t fit."]
 }
 
+test "a swaying tower is drawn and marked just as the rules judge it, right to the top" {
+  tab = set_off()
+  for _ in 0..2 { stop_short(tab) }
+
+  tower = after([:stack_higher, :stack_higher])
+  var most_sway = 0.0
+  for _ in 0..5 {
+    hold(tab, "right", 200ms)
+    x = carried(tab, "bruno")
+    stance = Stance { x, sway: (carried(tab, "pip") - x) / 25.0 }
+    caught = bodies.misfits(tower, stance, Room.studio.doorway())
+    most_sway = max(most_sway, stance.sway.abs())
+    expect caught.has(:pip)
+    expect marked(tab, "misfit") == caught.map(one => "{one.name}")
+    expect tab.count(css(".guide.fits")) == 0 and not tab.is_visible("That fits. Walk on!")
+    for one, place in tower.places {
+      expect carried(tab, one.name).is_near(stance.shift(place.row), 0.15)
+      if not caught.has(one) { continue }
+      mark =
+        "{(carried(tab, one.name) + F64(place.x() - tower.middle)).to_fixed(1)} {-place.y() - 49}.0"
+      expect tab.attribute(css("[data-misfit={one.name}]"), "transform") == "translate({mark})"
+    }
+  }
+
+  expect most_sway > 0.3
+}
+
 test "someone who trembles and won't fit has both marks" {
   tab = set_off()
   tap_keys(tab, "s a a a a")
@@ -92,6 +123,30 @@ test "each scale is under the one whose load it shows" {
   for (load, x) in [("139 kg", -90.0), ("220 kg", -30.0), ("207 kg", 30.0), ("124 kg", 90.0)] {
     expect tab.attribute(css(".scale", text: load), "transform")
       == "translate({(carried(tab, "bruno") + x).to_fixed(1)} 24.0)"
+  }
+}
+
+test "in every room, the wall, its furniture and the outline are the doorway that the rules use" {
+  set_time_limit(120s)
+  visitor = each(Visitor.neighbor, :impresario)
+  tab = set_off(visitor: visitor.title)
+  tab.set_frame_rate(20)
+  for room in visitor.route()[..visitor.doorway_count()] {
+    walk_to(tab, room.title)
+    doorway = room.doorway()
+    expect tab.attribute(css(".chalk"), "d") == path_of(doorway.opening)
+    expect tab.attribute(css(".room-{room.name} .jamb"), "d") == path_of(doorway.opening)
+    expect tab.attribute(css(".blocked"), "d")
+      == doorway.obstacles.map(obstacle => path_of(obstacle.outline())).join("")
+    for obstacle in doorway.obstacles {
+      corner = "translate({obstacle.area.left} {-obstacle.area.top})"
+      expect tab.count(css(".room-{room.name} g[transform^='{corner}']")) == 1
+    }
+
+    aboard = Acrobat.all.filter(one => tab.count(css("[data-acrobat={one.name}]")) == 1)
+    kilos = aboard.sum(one => one.kilos)
+    expect tab.texts(css(".aboard")) == ["{aboard.size} aboard {kilos} kg"]
+    expect scales(tab).sum() == kilos and tab.count(css(".gone")) == 10 - aboard.size
   }
 }
 

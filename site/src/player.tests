@@ -35,6 +35,10 @@ pub fn marked(tab: BrowserTab, mark: Str) -> List<Text> {
   Acrobat.all.map(one => "{one.name}").filter(name => tab.count(css("[data-{mark}={name}]")) > 0)
 }
 
+pub fn scales(tab: BrowserTab) -> List<Int> {
+  tab.texts(css(".scale")).map(text => text.cut(' ').0.to_int() else panic("a scale has no number"))
+}
+
 pub fn tap_keys(tab: BrowserTab, keys: Str) {
   for key in keys.words() { tab.press(key) }
 }

@@ -26,6 +26,20 @@ test "each ticket shows its own record and stars" {
   expect tab.count(css(".won")) == 2 and tab.count(role(:img, "2 of 3 stars")) == 1
 }
 
+test "a time is judged by its own visitor's patience" {
+  tab = open_tab("/")
+  score = `{"aboard":10,"ms":80000}`
+  tab.store(:local, "records", "\{\"postie\":{score},\"impresario\":{score}}")
+  expect tab.count(role(:img, "2 of 3 stars")) == 1 and tab.count(role(:img, "3 of 3 stars")) == 1
+}
+
+test "leaving the first screen doesn't start a paused walk" {
+  tab = open_tab("/")
+  tab.hide()
+  tab.show()
+  expect tab.is_visible("Who’s ringing?") and not tab.is_visible("Carry on")
+}
+
 test "a record that has been tampered with is ignored" {
   tab = open_tab("/")
   tab.store(:local, "records", each(`{"postie":{"aboard":99,"ms":-5}}`, "nonsense"))

@@ -268,6 +268,14 @@ test "the bell rings again every fifteen seconds" {
   expect hold(edit walk, Controls {}, 15_020) == [:rang, :rang]
 }
 
+test "the bell rings just once each time, at any frame rate" {
+  step: Step = each(7, 16, 47)
+  var walk = Walk(:postie), rings = 0
+  while walk.elapsed_ms < 61_000 { rings += walk.advance(Controls {}, step).size }
+
+  expect rings == 4
+}
+
 test "nothing changes once the door is open" {
   walk = play_well(:postie)
   var later = copy walk
