@@ -98,6 +98,8 @@ spec fn only_gains(before: [Load], after: [Load]) -> Bool {
 fn passed_down(before: [Load], row: Int, balance: Percent) -> List<Load> {
   proved require every load in before { load.kilos >= 0 }
   proved require is_all_supported(before)
+
+  // The whole troupe weighs less than this, so no sum can overflow.
   proved require 1 <= row < most_rows and total_below(before, row + 1) <= 1000
   claim only_gains(before, result) and is_all_supported(result)
   claim every at, load in before {

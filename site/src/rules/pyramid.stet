@@ -97,6 +97,9 @@ pub fn Pyramid.stacked(troupe: [Acrobat], height: Int) -> Pyramid {
     in_row += 1
   }
 
+  // Every row has someone in it, so the troupe isn't used up before the last.
+  prove if row + 1 < height { sizes[..row + 1].sum() < sizes.sum() }
+  prove row == height - 1
   pyramid
 }
 

@@ -19,8 +19,6 @@ proof fn turn_is_taken(
   }
 
   claim had_turn(before, after, climber, side)
-
-  unfold had_turn(before, after, climber, side)
 }
 
 // A turn still counts after someone who goes later has moved.
@@ -33,9 +31,6 @@ proof fn turn_stands(before: Pyramid, now: Pyramid, later: Pyramid, climber: Acr
   }
 
   claim had_turn(before, later, climber, side)
-
-  unfold had_turn(before, now, climber, side)
-  unfold had_turn(before, later, climber, side)
 }
 
 // There's someone in each row, up to the highest.
@@ -77,9 +72,7 @@ proof fn row_has_opening(pyramid: Pyramid, row: Row, base: Int) {
     } else {
       below = pyramid.places.values().filter(place => place.row == row - 1)
       prove pyramid.places.values().all_distinct(place => place)
-      prove below.all_distinct(place => place)
       prove every lower in below { taken.has(lower.slot) } by {
-        prove pyramid.is_supported(Place { row, slot: lower.slot })
         prove pyramid.is_taken(Place { row, slot: lower.slot })
       }
 

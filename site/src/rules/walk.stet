@@ -60,6 +60,7 @@ pub type Walk {
   next_beat_ms: Int = 0,
 }
   claim 0 <= @rooms_passed < @visitor.route().size
+  // Nobody has trembled for longer than the walk has lasted.
   claim every one: Acrobat { @strain.trembled_ms(one) <= @elapsed_ms }
   // Someone always gets the door.
   claim not @pyramid.places.is_empty()
@@ -111,8 +112,7 @@ pub fn Walk.loads(self) -> List<Load> {
 
 // What the scales under the bottom row show, from left to right.
 pub fn Walk.scales(self) -> List<Load> {
-  claim result.sum(load => load.kilos)
-    == Acrobat.all.sum(one => if @pyramid.places.has(one) { one.kilos } else { 0 })
+  claim result.sum(load => load.kilos) == @pyramid.aboard().sum(one => one.kilos)
   claim every load in result { load.place.row == 0 and @loads().has(load) }
   claim never panics
 
@@ -164,6 +164,7 @@ spec fn shape_in_step(walk: Walk, controls: Controls, step: Step) -> Pyramid {
   shape
 }
 
+// Whether they're still trembling in this step, having already done so for four seconds.
 spec fn gives_way(before: Walk, after: Walk, acrobat: Acrobat) -> Bool {
   after.strain.is_trembling(acrobat) and before.strain.trembled_ms(acrobat) >= 4000
 }
@@ -211,6 +212,7 @@ pub fn Walk.advance(edit self, controls: Controls, step: Step) -> List<Event> {
   events.filter_map(event => event)
 }
 
+// This is the one thing in a step that could panic, by running out of Milliseconds.
 fn Walk.tick(edit self, step: Step) { @elapsed_ms += step }
 
 fn Walk.move_along(edit self, controls: Controls, step: Step) {
@@ -221,6 +223,7 @@ fn Walk.move_along(edit self, controls: Controls, step: Step) {
   @gait.advance(controls, F64(step) / 1000.0)
   @gait.keep_beyond(furthest_back)
 
+  // There's room between the walls for any shape, as shapes.tests shows.
   offsets = @pyramid.places.values().map(place => place.x() - @pyramid.middle)
   reach = half_width - 2.0 * body_half_width
   @gait.keep_between(-reach - F64(offsets.min() else 0), reach - F64(offsets.max() else 0))
@@ -257,6 +260,8 @@ fn Walk.bear_weight(edit self, step: Step) -> Event? {
   }
 
   borne = @loads()
+
+  // Whoever is highest carries nothing, so someone is left.
   prove every one, place in @pyramid.places {
     place.row + 1 < @pyramid.height() or not is_overloaded(borne, one)
   }
