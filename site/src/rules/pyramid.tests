@@ -113,6 +113,13 @@ test "those who lose all their support drop into the nearest opening" {
   expect sketch(pyramid) == [" P", "S Y", " K"]
 }
 
+test "someone who loses their support doesn't rise onto a neighbor's shoulders" {
+  // This is what the stairs leave of three rows that keep too far to the left.
+  var pyramid = after([:crouch])
+  pyramid.lose([:bruno, :olga, :magda, :sven, :lola])
+  expect sketch(pyramid) == ["R P", " Y", "  T K"]
+}
+
 // Where a climber should end up, found by measuring to every place in the room with its own ruler.
 fn model_climb(pyramid: Pyramid, climber: Acrobat, side: Side) -> (Int, Int) {
   spots = pyramid.places.values().map(place => (2 * place.slot + place.row, Int(place.row)))
