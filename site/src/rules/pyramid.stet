@@ -335,6 +335,8 @@ pub fn Pyramid.lose(edit self, fallers: [Acrobat]) {
     @places.has(one) == ((old @places).has(one) and not fallers.has(one))
   }
 
+  // A fall lifts nobody.
+  claim every one, place in @places { place.row <= (old @places)[one].row }
   claim never panics
 
   survivors = @aboard().filter(one => not fallers.has(one)).sorted_by(one => @places[one].row)

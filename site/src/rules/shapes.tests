@@ -17,12 +17,12 @@ fn is_open(standing: [Place], place: Place) -> Bool {
   not standing.has(place) and (place.row == 0 or standing.any(lower => place.rests_on(lower)))
 }
 
-// The nearest opening, or both if two in the same row are as near.
+// The nearest opening that isn't higher up, or both if two in the same row are as near.
 fn nearest_openings(standing: [Place], from: Place) -> List<Place> {
   var openings = List.filled_by(from.row + 5, i => Place { row: 0, slot: from.slot - 2 + i })
   for lower in standing { openings += lower.places_above() }
 
-  openings.retain(place => not standing.has(place))
+  openings.retain(place => not standing.has(place) and place.row <= from.row)
   nearest = openings.map(place => (place.distance_squared(from), place.row)).min()
   openings.filter(place => (place.distance_squared(from), place.row) == nearest)
 }
