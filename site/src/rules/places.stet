@@ -41,14 +41,14 @@ pub fn Place.places_above(self) -> List<Place> {
   if Slot.of(@slot - 1) is some(slot) { [Place { row, slot }, right] } else { [right] }
 }
 
-// The places on the floor from which a triangle rises to this one.
+// The places on the floor under this one, and as many to one side of it as to the other.
 pub fn Place.floor_below(self) -> List<Place> {
-  proved require @slot + @row <= 60
+  proved require -55 <= @slot <= 55
   claim every place: Place {
-    result.has(place) == (place.row == 0 and @slot <= place.slot <= @slot + @row)
+    result.has(place) == (place.row == 0 and @slot + @row - 5 <= place.slot <= @slot + 5)
   }
 
-  List.filled_by(@row + 1, step => Place { row: 0, slot: @slot + step })
+  List.filled_by(11 - @row, step => Place { row: 0, slot: @slot + @row - 5 + step })
 }
 
 pub fn Place.is_toward(self, side: Side, from: Place) -> Bool {

@@ -22,7 +22,7 @@ pub type Pyramid {
   claim every _, place in @places { is_in_reach(place, @places.size) }
 
 // A tidy bottom row is within slots 0 to 9. Only a fall can take it further, and by at most five
-// slots, since those who drop to the floor land somewhere under where they were.
+// slots, since those who drop to the floor land in the floor_below where they were.
 spec fn is_in_reach(place: Place, aboard: Int) -> Bool {
   drift = 5 * (10 - aboard)
   -drift - place.row <= place.slot <= 9 + drift
@@ -348,6 +348,10 @@ pub fn Pyramid.lose(edit self, fallers: [Acrobat]) {
       survivors.has(one) and is_in_reach(place, survivors.size)
     }
 
+    invariant every one, place in rest.places {
+      @places.get(one) is some(was) and place.row <= was.row
+    }
+
     proof one_is_left_out(rest, survivors, acrobat)
     if not rest.places.has(acrobat) and rest.has_room_at(@places[acrobat]) {
       rest.board(acrobat, @places[acrobat])
@@ -359,6 +363,10 @@ pub fn Pyramid.lose(edit self, fallers: [Acrobat]) {
       survivors.has(one) and is_in_reach(place, survivors.size)
     }
 
+    invariant every one, place in rest.places {
+      @places.get(one) is some(was) and place.row <= was.row
+    }
+
     invariant every one in survivors[..at] { rest.places.has(one) }
 
     proof one_is_left_out(rest, survivors, acrobat)
@@ -368,18 +376,19 @@ pub fn Pyramid.lose(edit self, fallers: [Acrobat]) {
   self = rest
 }
 
+// The nearest place with room that's no higher than `from`.
 fn Pyramid.nearest_opening(self, from: Place) -> Place {
   proved require @places.size < 10 and -55 <= from.slot <= 55
-  claim @has_room_at(result)
+  claim @has_room_at(result) and result.row <= from.row
   claim @is_supported(result)
-    or (result.row == 0 and from.slot <= result.slot <= from.slot + from.row)
+    or (result.row == 0 and from.slot + from.row - 5 <= result.slot <= from.slot + 5)
   claim never panics
 
-  proof has_opening_over(self, from.slot)
+  proof has_opening_below(self, from)
   (from.floor_below() + @shoulders())
-      .filter(place => @has_room_at(place))
+      .filter(place => place.row <= from.row and @has_room_at(place))
       .min_by(place => (place.distance_squared(from), place.row))
-    else panic("ten acrobats can't fill every place up to the ceiling")
+    else panic("nine acrobats can't fill the floor below and the row on it")
 }
 
 // The places on everyone's shoulders, whether or not they're taken. Some may be listed twice.

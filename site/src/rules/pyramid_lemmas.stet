@@ -88,20 +88,26 @@ proof fn one_is_left_out(pyramid: Pyramid, troupe: [Acrobat], acrobat: Acrobat) 
   pigeonhole(pyramid.places.keys(), one => one, troupe)
 }
 
-// It would take ten to fill a place on the floor and all that it holds up in the next three rows.
-proof fn has_opening_over(pyramid: Pyramid, slot: Slot) {
-  require pyramid.places.size < 10 and slot >= -55
-  claim pyramid.has_room_at(Place { row: 0, slot })
-    or any place: Place { pyramid.is_supported(place) and not pyramid.is_taken(place) }
+// It would take ten to fill six places on the floor and four more beside them or on them.
+proof fn has_opening_below(pyramid: Pyramid, from: Place) {
+  require pyramid.places.size < 10 and -55 <= from.slot <= 55
+  claim any place: Place {
+    place.row <= from.row
+      and not pyramid.is_taken(place)
+      and (pyramid.is_supported(place)
+        or (place.row == 0 and from.slot + from.row - 5 <= place.slot <= from.slot + 5))
+  }
 
-  wedge = [
-    Place { row: 0, slot },
-    Place { row: 1, slot }, Place { row: 1, slot: slot - 1 },
-    Place { row: 2, slot }, Place { row: 2, slot: slot - 1 }, Place { row: 2, slot: slot - 2 },
-    Place { row: 3, slot }, Place { row: 3, slot: slot - 1 }, Place { row: 3, slot: slot - 2 },
-    Place { row: 3, slot: slot - 3 },
+  slot = from.slot
+  (row, start): (Row, Int) = if from.row == 0 { (0, slot - 4) } else { (1, slot) }
+  ten = [
+    Place { row: 0, slot }, Place { row: 0, slot: slot + 1 }, Place { row: 0, slot: slot + 2 },
+    Place { row: 0, slot: slot + 3 }, Place { row: 0, slot: slot + 4 },
+    Place { row: 0, slot: slot + 5 },
+    Place { row, slot: start }, Place { row, slot: start + 1 }, Place { row, slot: start + 2 },
+    Place { row, slot: start + 3 },
   ]
-  if every place in wedge { pyramid.is_taken(place) } {
-    pigeonhole(wedge, place => place, pyramid.places.values())
+  if every place in ten { pyramid.is_taken(place) } {
+    pigeonhole(ten, place => place, pyramid.places.values())
   }
 }
