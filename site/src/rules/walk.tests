@@ -243,6 +243,16 @@ test "a crouch takes off a row and a quick stop adds one, however few are aboard
   expect stopped.pyramid.height() == min([2, 3, 4, 5, 6, 6][height - 1], count)
 }
 
+test "the last one aboard stays where they are when they crouch" {
+  var walk = Walk(:postie)
+  steer_to(edit walk, -150.0)
+  _ = walk_through(edit walk)
+  expect walk.pyramid.aboard() == [:magda]
+  before = walk.gait.stance.feet(walk.pyramid, :magda)
+  _ = walk.perform(:crouch)
+  expect walk.gait.stance.feet(walk.pyramid, :magda) == before
+}
+
 test "any shape can be steered from wall to wall and no further, even the widest" {
   widest =
     standing_in([Place { row: 0, slot: 0 }, Place { row: 0, slot: widest_span / place_width }])
