@@ -47,6 +47,12 @@ pub fn Pyramid.height(self) -> Int {
   @places.values().map(place => Int(place.row) + 1).max() else 0
 }
 
+// The x that's halfway between the two ends of the bottom row.
+pub fn Pyramid.floor_middle(self) -> Int {
+  slots = @places.values().filter(place => place.row == 0).map(place => Int(place.slot))
+  ((slots.min() else 0) + (slots.max() else 0)) * (place_width / 2)
+}
+
 // Those who are aboard, from the sturdiest to the lightest.
 pub fn Pyramid.aboard(self) -> List<Acrobat> {
   claim every one: Acrobat {

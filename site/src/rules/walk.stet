@@ -77,6 +77,12 @@ pub type Walk {
   claim every pub method except [advance] {
     every one: Acrobat { @pyramid.places.has(one) == (old @pyramid).places.has(one) }
   }
+  // No tap carries the bottom row sideways.
+  claim every pub method except [advance] {
+    identical(@gait.stance, (old @gait).stance)
+      and @pyramid.floor_middle() - @pyramid.middle
+        == (old @pyramid).floor_middle() - (old @pyramid).middle
+  }
   // The visitor sees the troupe just as it arrived.
   claim every pub method {
     if old @has_arrived { identical(self, old self) }

@@ -253,6 +253,29 @@ test "the last one aboard stays where they are when they crouch" {
   expect walk.gait.stance.feet(walk.pyramid, :magda) == before
 }
 
+// Where in the room the bottom row is, going by the feet at its two ends.
+fn where_it_stands(walk: Walk) -> F64 {
+  floor = walk.pyramid.aboard().filter(one => walk.pyramid.places[one].row == 0)
+  xs = floor.map(one => walk.gait.stance.feet(walk.pyramid, one).x)
+  ((xs.min() else 0.0) + (xs.max() else 0.0)) / 2.0
+}
+
+test "whoever has fallen, no tap carries the bottom row sideways" (
+  moves: List<loads.Move>,
+  taps: List<Move>,
+) {
+  pyramid = loads.after(moves)
+  if pyramid.places.is_empty() { return }
+  var walk = walk_with(pyramid)
+  for tap in taps {
+    for _ in 0..10 { walk.gait.advance(forward, 0.05) }
+
+    before = where_it_stands(walk)
+    _ = walk.perform(tap)
+    expect where_it_stands(walk) == before
+  }
+}
+
 test "any shape can be steered from wall to wall and no further, even the widest" {
   widest =
     standing_in([Place { row: 0, slot: 0 }, Place { row: 0, slot: widest_span / place_width }])
