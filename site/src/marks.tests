@@ -100,8 +100,7 @@ test "a swaying tower is drawn and marked just as the rules judge it, right to t
     for one, place in tower.places {
       expect carried(tab, one.name).is_near(stance.shift(place.row), 0.15)
       if not caught.has(one) { continue }
-      mark =
-        "{(carried(tab, one.name) + F64(place.x() - tower.middle)).to_fixed(1)} {-place.y() - 49}.0"
+      mark = "{(carried(tab, one.name) + F64(place.x() - tower.middle())).to_fixed(1)} {-place.y() - 49}.0"
       expect tab.attribute(css("[data-misfit={one.name}]"), "transform") == "translate({mark})"
     }
   }

@@ -25,7 +25,7 @@ pub view FrontDoor() {
 // The stance that puts the whole shape in the middle of the doorway.
 fn centered(pyramid: Pyramid) -> Stance {
   xs = pyramid.places.values().map(place => place.x())
-  Stance { x: F64(pyramid.middle) - F64((xs.min() else 0) + (xs.max() else 0)) / 2.0 }
+  Stance { x: F64(pyramid.middle()) - F64((xs.min() else 0) + (xs.max() else 0)) / 2.0 }
 }
 
 // A shape that would look lost in the doorway steps up closer.

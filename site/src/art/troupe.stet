@@ -37,7 +37,7 @@ pub view Troupe(pyramid: Pyramid, stance: Stance, moods: Map<Acrobat, Mood>, str
       <g
         class="rider"
         data-acrobat={acrobat.name}
-        style.transform="translate({place.x() - pyramid.middle}px, {-place.y()}px)"
+        style.transform="translate({place.x() - pyramid.middle()}px, {-place.y()}px)"
       >
         if place.row == 0 { <ellipse class="shadow" rx="30" ry="8"/> }
         <Figure

@@ -17,7 +17,7 @@ pub fn Stance.shift(self, row: Int) -> F64 { @x + @sway * sway_per_row * F64(row
 
 pub fn Stance.feet(self, pyramid: Pyramid, acrobat: Acrobat) -> Point {
   place = pyramid.places[acrobat]
-  Point { x: F64(place.x() - pyramid.middle) + @shift(place.row), y: F64(place.y()) }
+  Point { x: F64(place.x() - pyramid.middle()) + @shift(place.row), y: F64(place.y()) }
 }
 
 // The room that an acrobat takes up. It begins just above their feet, so the floor isn't in it.

@@ -116,7 +116,7 @@ test "who fits each doorway agrees with a plain model, in every row and across t
     caught = misfits(tower, Stance { x: F64(x), sway: 0.7 }, doorway)
     for one, place in tower.places {
       (across, up) =
-        (F64(x + place.x() - tower.middle) + 3.5 * F64(place.row), F64(place.row) * 70.0)
+        (F64(x + place.x() - tower.middle()) + 3.5 * F64(place.row), F64(place.row) * 70.0)
 
       // A sharp corner can slip between the model's points, so it looks a little wider for one.
       if caught.has(one) {

@@ -4,13 +4,11 @@ import ./places { Place, Row, Side, Slot, most_rows, place_width }
 
 part pyramid_lemmas
 
-// The middle of a tidy bottom row, which starts at slot 0.
-type Middle = Int where 0 <= it <= 9 * place_width / 2
-
 pub type Pyramid {
   pub readonly places: Map<Acrobat, Place> = Map(),
-  // The x of the point on the floor that the player steers.
-  pub readonly middle: Middle = 0,
+  // How far the bottom row's middle is to the right of the point that the player steers. Only a
+  // fall changes it.
+  off_center: Int = 0,
 }
   // No two acrobats are in one place.
   claim every one, here in @places {
@@ -20,6 +18,8 @@ pub type Pyramid {
   claim every _, place in @places { place.row == 0 or @is_supported(place) }
   // Nobody strays as far as either end of Slot.
   claim every _, place in @places { is_in_reach(place, @places.size) }
+  // A fall moves the bottom row's middle by no more than the whole width of Slot.
+  claim @off_center.abs() <= 120 * place_width * (10 - @places.size)
 
 // A tidy bottom row is within slots 0 to 9. Only a fall can take it further, and by at most five
 // slots, since those who drop to the floor land in the floor_below where they were.
@@ -49,9 +49,14 @@ pub fn Pyramid.height(self) -> Int {
 
 // The x that's halfway between the two ends of the bottom row.
 pub fn Pyramid.floor_middle(self) -> Int {
+  claim result.abs() <= 60 * place_width
+
   slots = @places.values().filter(place => place.row == 0).map(place => Int(place.slot))
   ((slots.min() else 0) + (slots.max() else 0)) * (place_width / 2)
 }
+
+// The x of the point on the floor that the player steers.
+pub fn Pyramid.middle(self) -> Int { @floor_middle() - @off_center }
 
 // Those who are aboard, from the sturdiest to the lightest.
 pub fn Pyramid.aboard(self) -> List<Acrobat> {
@@ -76,17 +81,17 @@ pub fn Pyramid.stacked(troupe: [Acrobat], height: Int) -> Pyramid {
   require 1 <= height <= min(troupe.size, most_rows)
   proved require troupe.size <= 10 and troupe.all_distinct(one => one)
   claim every one: Acrobat { result.places.has(one) == troupe.has(one) }
-  claim result.height() == height
+  claim result.height() == height and result.places.size == troupe.size and result.off_center == 0
   claim never panics
 
   sizes = row_sizes(troupe.size, height)
-  var pyramid = Pyramid { middle: (sizes[0] - 1) * place_width / 2 }
+  var pyramid = Pyramid {}
   var row: Row = 0, in_row = 0
   for at, acrobat in troupe {
     invariant row < height and 0 <= in_row <= sizes[row] and at == sizes[..row].sum() + in_row
     invariant every _, place in pyramid.places { place.row <= row }
     invariant at == 0 or any _, place in pyramid.places { place.row == row }
-    invariant pyramid.places.size == at
+    invariant pyramid.places.size == at and pyramid.off_center == 0
     invariant every one: Acrobat { pyramid.places.has(one) == troupe[..at].has(one) }
     invariant every _, place in pyramid.places { -place.row <= place.slot < sizes[0] }
     invariant every r in 0..most_rows {
@@ -134,7 +139,8 @@ fn Pyramid.most_central_opening(self, row: Row, base: Int) -> Place {
   candidates = List.filled_by(base + row, i => Place { row, slot: i - row })
   prove every slot in -row..base { candidates[slot + row] == Place { row, slot } }
   proof row_has_opening(self, row, base)
-  candidates.filter(place => @has_room_at(place)).min_by(place => (place.x() - @middle).abs())
+  center = (base - 1) * place_width / 2
+  candidates.filter(place => @has_room_at(place)).min_by(place => (place.x() - center).abs())
     else panic("a row is never wider than the one below it")
 }
 
@@ -144,6 +150,7 @@ fn Pyramid.has_room_at(self, place: Place) -> Bool {
 
 fn Pyramid.board(edit self, acrobat: Acrobat, place: Place) {
   proved require not @places.has(acrobat) and @has_room_at(place)
+  proved require @off_center == 0 and @places.size < 10
   proved require is_in_reach(place, @places.size + 1)
   proved require every _, other in @places { is_in_reach(other, @places.size + 1) }
 
@@ -171,10 +178,11 @@ fn Pyramid.restack(edit self, height: Int) {
   proved require 0 <= height <= most_rows and (height > 0 or @places.is_empty())
   claim every one: Acrobat { @places.has(one) == (old @places).has(one) }
   claim @places.size == (old @places).size and @height() == min(height, @places.size)
+  claim @off_center == old @off_center
 
   troupe = @aboard()
   if troupe.is_empty() { return }
-  self = Pyramid.stacked(troupe, min(height, troupe.size))
+  @places = Pyramid.stacked(troupe, min(height, troupe.size)).places
 }
 
 // Whether this acrobat is off the floor, with nobody on their shoulders.
@@ -341,14 +349,15 @@ pub fn Pyramid.lose(edit self, fallers: [Acrobat]) {
     @places.has(one) == ((old @places).has(one) and not fallers.has(one))
   }
 
-  // A fall lifts nobody.
+  // A fall lifts nobody, and doesn't carry sideways anyone who keeps their place.
   claim every one, place in @places { place.row <= (old @places)[one].row }
+  claim @middle() == old @middle()
   claim never panics
 
   survivors = @aboard().filter(one => not fallers.has(one)).sorted_by(one => @places[one].row)
   if survivors.size == @places.size { return }
 
-  var rest = Pyramid { middle: @middle }
+  var rest = Pyramid {}
   for acrobat in survivors {
     invariant every one, place in rest.places {
       survivors.has(one) and is_in_reach(place, survivors.size)
@@ -379,6 +388,7 @@ pub fn Pyramid.lose(edit self, fallers: [Acrobat]) {
     if not rest.places.has(acrobat) { rest.board(acrobat, rest.nearest_opening(@places[acrobat])) }
   }
 
+  rest.off_center = rest.floor_middle() - @middle()
   self = rest
 }
 

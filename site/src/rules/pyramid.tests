@@ -67,14 +67,16 @@ test "a crouch or a quick stop tidies away any lean, with the sturdiest lowest" 
   var pyramid = after(moves)
   if pyramid.places.is_empty() { return }
   if each(true, false) { pyramid.crouch() } else { pyramid.stack_higher() }
-  expect pyramid == Pyramid.stacked(pyramid.aboard(), pyramid.height())
+  expect pyramid.places == Pyramid.stacked(pyramid.aboard(), pyramid.height()).places
   rows = pyramid.aboard().map(one => pyramid.places[one].row)
   expect rows == rows.sorted()
 
-  // They're steered by the middle of the bottom row, and nobody hangs far out past its ends.
+  // The bottom row is even about its middle, and nobody hangs far out past its ends.
   floor = pyramid.places.values().filter(place => place.row == 0).map(place => place.x())
-  expect floor.sum() == pyramid.middle * floor.size
-  expect pyramid.places.all((_, place) => (place.x() - pyramid.middle).abs() <= 30 * floor.size)
+  expect floor.sum() == pyramid.floor_middle() * floor.size
+  expect pyramid.places.all(
+    (_, place) => (place.x() - pyramid.floor_middle()).abs() <= 30 * floor.size
+  )
 }
 
 test "a lean sends the top performers toward that side, a place at a time" {

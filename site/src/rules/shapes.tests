@@ -60,7 +60,7 @@ test "after any fall, the supported stay put and the rest take the nearest openi
   pyramid.lose(pyramid.aboard().filter(one => fallers.has(one)))
   left = shape_of(survivors.map(one => before.places[one]))
   expect settled(left).has(shape_of(pyramid.places.values()))
-  expect pyramid.middle == before.middle
+  expect pyramid.middle() == before.middle()
 
   var standing = List<Place>()
   for one in survivors.sorted_by(one => before.places[one].row) {

@@ -80,8 +80,8 @@ pub type Walk {
   // No tap carries the bottom row sideways.
   claim every pub method except [advance] {
     identical(@gait.stance, (old @gait).stance)
-      and @pyramid.floor_middle() - @pyramid.middle
-        == (old @pyramid).floor_middle() - (old @pyramid).middle
+      and @pyramid.floor_middle() - @pyramid.middle()
+        == (old @pyramid).floor_middle() - (old @pyramid).middle()
   }
   // The visitor sees the troupe just as it arrived.
   claim every pub method {
@@ -230,7 +230,7 @@ fn Walk.move_along(edit self, controls: Controls, step: Step) {
   @gait.keep_beyond(furthest_back)
 
   // There's room between the walls for any shape, as shapes.tests shows.
-  offsets = @pyramid.places.values().map(place => place.x() - @pyramid.middle)
+  offsets = @pyramid.places.values().map(place => place.x() - @pyramid.middle())
   reach = half_width - 2.0 * body_half_width
   @gait.keep_between(-reach - F64(offsets.min() else 0), reach - F64(offsets.max() else 0))
 }

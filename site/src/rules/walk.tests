@@ -284,7 +284,7 @@ test "any shape can be steered from wall to wall and no further, even the widest
   for steer in [-1, 1, -1] {
     _ = hold(edit walk, Controls { steer }, 3200)
     xs = walk.pyramid.places.values()
-      .map(place => F64(steer) * (F64(place.x() - walk.pyramid.middle) + walk.gait.stance.x))
+      .map(place => F64(steer) * (F64(place.x() - walk.pyramid.middle()) + walk.gait.stance.x))
     expect (xs.max() else 0.0) == half_width - 2.0 * body_half_width
     expect (xs.min() else 0.0) > -half_width + 2.0 * body_half_width
   }
