@@ -1,6 +1,7 @@
 // What's in front of what, so that the player can always see the troupe and its marks.
-import test_tabs { css }
+import test_tabs { css, wait }
 import ./player { hold, set_off, walk_to }
+import ./rules/visitors { Visitor }
 
 with test_tabs
 
@@ -14,4 +15,27 @@ test "backing up doesn't bring back the wall that they came through" {
   walls = tab.count(css(".passed"))
   hold(tab, "down", 1500ms)
   expect tab.count(css(".passed")) <= walls
+}
+
+test "however they pace about a room, nothing that fades in or out begins again" {
+  set_time_limit(120s)
+  tab = set_off()
+  tab.set_frame_rate(20)
+  for room in Visitor.postie.route()[1..] {
+    walk_to(tab, room.title)
+    guides = tab.count(css(".guide"))
+    var walls = tab.count(css(".passed"))
+    for (key, tenths) in [("up", 26), ("down", 20)] {
+      tab.key_down(key)
+      for _ in 0..tenths {
+        wait(100ms)
+        expect tab.count(css(".passed")) <= walls and tab.count(css(".guide")) == guides
+        walls = tab.count(css(".passed"))
+      }
+
+      tab.key_up(key)
+    }
+
+    expect tab.is_visible(room.title)
+  }
 }
