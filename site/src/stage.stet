@@ -36,7 +36,8 @@ pub view Stage(walk: Walk, children: view()) {
       <Interior camera={@camera} route={@route} room={behind} index={here - 1}/>
     </g>
     <g transform="translate(0 {@camera.jolt.to_fixed(1)})">children()</g>
-    if here > 0 and @camera.sees(F64(here) * room_length) {
+    // This fades from when it's first drawn, so it stays even once it's behind the camera.
+    if here > 0 {
       <g key={here} class="passed room-{behind.name}">
         <FarWall camera={@camera} route={@route} index={here - 1}/>
       </g>
