@@ -1,6 +1,6 @@
 // What's in front of what, so that the player can always see the troupe and its marks.
-import test_tabs { css, wait }
-import ./player { hold, set_off, walk_to }
+import test_tabs { BrowserTab, css, wait }
+import ./player { hold, marked, set_off, tap_keys, walk_to }
 import ./rules/visitors { Visitor }
 
 with test_tabs
@@ -38,4 +38,24 @@ test "however they pace about a room, nothing that fades in or out begins again"
 
     expect tab.is_visible(room.title)
   }
+}
+
+const riders = "g:has(.rider)"
+
+fn fallen(name: Str) -> Text { "[data-fallen={name}]" }
+
+fn is_painted_over(tab: BrowserTab, upper: Str, lower: Str) -> Bool {
+  tab.count(css(".scene > {lower} ~ {upper}")) == 1
+}
+
+test "someone who has fallen is behind the troupe once it has backed away past them" {
+  tab = set_off()
+  tab.set_frame_rate(20)
+  hold(tab, "up", 2s)
+  tap_keys(tab, "s a a a a")
+  wait(5s)
+  tab.press("s")
+  expect marked(tab, "fallen") == ["pip"] and is_painted_over(tab, fallen("pip"), riders)
+  hold(tab, "down", 1500ms)
+  expect is_painted_over(tab, riders, fallen("pip"))
 }
