@@ -59,3 +59,32 @@ test "someone who has fallen is behind the troupe once it has backed away past t
   hold(tab, "down", 1500ms)
   expect is_painted_over(tab, riders, fallen("pip"))
 }
+
+// The troupe is drawn at a scale of 1, and whatever is nearer is larger.
+fn scale_of(tab: BrowserTab, name: Str) -> F64 {
+  transform = tab.attribute(css(fallen(name)), "transform") else ""
+  (transform.cut_text("scale(").1 else "").cut(')').0.to_float() else panic("{name} has no scale")
+}
+
+test "wherever they fell and wherever the troupe goes, whoever is nearer is in front" {
+  set_time_limit(120s)
+  tab = set_off()
+  tab.set_frame_rate(20)
+  for (key, time) in each([("up", 1s), ("up", 1400ms)], [("up", 2400ms), ("down", 1s)]) {
+    hold(tab, key, time)
+    tap_keys(tab, "s" + " a".repeat(10))
+    wait(5s)
+    tab.press("s")
+  }
+
+  expect marked(tab, "fallen").size >= 2
+  for _ in 0..6 {
+    hold(tab, "down", 400ms)
+    drawn = marked(tab, "fallen").map(name => (fallen(name), scale_of(tab, name))) + [(riders, 1.0)]
+    for (near, larger) in drawn {
+      for (far, smaller) in drawn {
+        if larger > smaller { expect is_painted_over(tab, near, far) }
+      }
+    }
+  }
+}
