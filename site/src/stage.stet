@@ -1,7 +1,7 @@
 // The picture of the walk, as the camera that follows the troupe sees it.
 import ./art/camera { Camera, bay_length, bays, floor_level }
 import ./art/chalk { Guide, Scales, Warnings }
-import ./art/fallen { Tumble }
+import ./art/fallen { Tumble, distance_of }
 import ./art/figure { Mood }
 import ./art/rooms { Bay, EndWall }
 import ./art/troupe { Troupe }
@@ -20,6 +20,8 @@ fn mood(walk: Walk, misfits: [Acrobat], acrobat: Acrobat) -> Mood {
 pub view Stage(walk: Walk, children: view()) {
   live route = walk.visitor.route()
   live camera = Camera.following(@route, walk.gait.distance)
+  live falls = walk.falls.sorted_by(fall => -distance_of(fall, walk.elapsed_ms))
+  live ahead = @falls.count(fall => distance_of(fall, walk.elapsed_ms) > walk.gait.distance)
   here = walk.rooms_passed
 
   // Things are painted from the furthest to the nearest.
@@ -35,6 +37,9 @@ pub view Stage(walk: Walk, children: view()) {
     <g class="room-{behind.name}">
       <Interior camera={@camera} route={@route} room={behind} index={here - 1}/>
     </g>
+    for fall in @falls[..@ahead] key fall.acrobat {
+      <Tumble fall={fall} now_ms={walk.elapsed_ms} camera={@camera} route={@route}/>
+    }
     <g transform="translate(0 {@camera.jolt.to_fixed(1)})">children()</g>
     // This fades from when it's first drawn, so it stays even once it's behind the camera.
     if here > 0 {
@@ -42,7 +47,7 @@ pub view Stage(walk: Walk, children: view()) {
         <FarWall camera={@camera} route={@route} index={here - 1}/>
       </g>
     }
-    for fall in walk.falls key fall.acrobat {
+    for fall in @falls[@ahead..] key fall.acrobat {
       <Tumble fall={fall} now_ms={walk.elapsed_ms} camera={@camera} route={@route}/>
     }
   </svg>

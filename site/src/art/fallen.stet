@@ -8,9 +8,15 @@ import ./figure { Figure, Limbs, Pose }
 const tumble_ms = 800.0
 const tumble_distance = 70.0
 
+fn progress_of(fall: Fall, now_ms: Int) -> F64 { min(F64(now_ms - fall.at_ms) / tumble_ms, 1.0) }
+
+// How far along the route they've come to by now.
+pub fn distance_of(fall: Fall, now_ms: Int) -> F64 {
+  fall.distance - tumble_distance * progress_of(fall, now_ms)
+}
+
 pub view Tumble(fall: Fall, now_ms: Int, camera: Camera, route: [Room]) {
-  progress = min(F64(now_ms - fall.at_ms) / tumble_ms, 1.0)
-  distance = fall.distance - tumble_distance * progress
+  (progress, distance) = (progress_of(fall, now_ms), distance_of(fall, now_ms))
 
   if not camera.sees(distance) { return }
 
