@@ -88,3 +88,10 @@ test "wherever they fell and wherever the troupe goes, whoever is nearer is in f
     }
   }
 }
+
+test "in half of a laptop's screen, the commentary doesn't hide the ✕ that it speaks of" {
+  tab = set_off()
+  tab.resize(683, 650)
+  expect tab.is_visible("Anyone marked ✕ won’t fit through.")
+  expect not tab.bounding_box(css(".commentary p")).overlaps(tab.bounding_box(css(".misfit")))
+}
