@@ -1,6 +1,6 @@
 // What's in front of what, so that the player can always see the troupe and its marks.
 import test_tabs { BrowserTab, css, wait }
-import ./player { hold, marked, set_off, tap_keys, walk_to }
+import ./player { hold, marked, set_off, stop_short, tap_keys, walk_to }
 import ./rules/visitors { Visitor }
 
 with test_tabs
@@ -94,4 +94,41 @@ test "in half of a laptop's screen, the commentary doesn't hide the ✕ that it 
   tab.resize(683, 650)
   expect tab.is_visible("Anyone marked ✕ won’t fit through.")
   expect not tab.bounding_box(css(".commentary p")).overlaps(tab.bounding_box(css(".misfit")))
+}
+
+// Phones, upright and on their sides, tablets, and windows from tall to wide.
+const windows = [
+  (320, 568), (375, 553), (390, 664), (412, 839), (568, 320), (667, 331), (844, 390), (600, 600),
+  (683, 650), (750, 600), (760, 600), (768, 954), (900, 800), (1024, 698), (1280, 1000),
+  (1920, 950),
+]
+
+// The windows in which something lies over a ✕, a dial or a scale.
+fn cluttered(tab: BrowserTab) -> List<(Int, Int)> {
+  var found = List<(Int, Int)>()
+  for (width, height) in windows {
+    tab.resize(width, height)
+    marks = tab.bounding_boxes(css(".misfit, .countdown, .scale"))
+    covers = tab.bounding_boxes(css(".sign, .commentary p, button"))
+    if marks.any(mark => covers.any(cover => cover.overlaps(mark))) { found.push((width, height)) }
+  }
+
+  found
+}
+
+test "in any window, nothing lies over the marks of the tallest troupe or of a wide one" {
+  set_time_limit(120s)
+  tab = set_off()
+  tab.set_frame_rate(20)
+  (key, lean) = each(("left", "a"), ("right", "d"))
+  hold(tab, key, 2s)
+  if each(true, false) {
+    for _ in 0..2 { stop_short(tab) }
+    hold(tab, key, 1s)
+  } else {
+    tap_keys(tab, "s" + " {lean}".repeat(8))
+  }
+
+  wait(200ms)
+  expect tab.is_visible(css(".urgent")) and cluttered(tab) == []
 }
