@@ -23,16 +23,17 @@ main { height: 100dvh; overflow: hidden; background: var(--ink); color: var(--in
   text-transform: uppercase;
 }
 
-/* In a wide window the stage fills it, and the signs hang over the side walls. */
+/* The rooms fill the window, spilling out of the stage's own box, which keeps the troupe clear of
+   the signs and controls. In a wide window, those hang over the side walls. */
 .walking {
-  --side: clamp(11rem, 50vw - 40vh, 19rem);
+  --side: clamp(11rem, 50vw - 48vh, 19rem);
 
   position: relative;
   height: 100%;
   display: grid;
   grid-template:
     "room  .          troupe" auto
-    ".     .          tools" 1fr
+    "room  .          tools" 1fr
     "shape commentary feet" auto
     / var(--side) 1fr var(--side);
   align-items: start;
@@ -41,7 +42,13 @@ main { height: 100dvh; overflow: hidden; background: var(--ink); color: var(--in
 }
 
 .walking > * { position: relative; }
-.walking > .scene { position: absolute; inset: 0; }
+
+.walking > .scene {
+  position: absolute;
+  inset: 0 var(--side);
+  width: calc(100% - 2 * var(--side));
+  overflow: visible;
+}
 
 .tools { grid-area: tools; display: flex; justify-content: end; gap: 0.5rem; }
 .tools button { border: 2px solid var(--ink); background: var(--paper); color: var(--ink); }
@@ -68,11 +75,23 @@ main { height: 100dvh; overflow: hidden; background: var(--ink); color: var(--in
   .walking {
     grid-template:
       "room       troupe" auto
-      ".          tools" 1fr
+      "room       tools" 1fr
       "commentary commentary" auto
       "shape      feet" auto
       / 1fr 1fr;
     padding: 0.6rem;
+  }
+
+  /* Of the stage's 660 units, the 460 from the highest mark to the scales get what's left between
+     them. The room is kept even with no commentary, so that the picture doesn't jump. */
+  .walking > .scene {
+    --above: 10rem;
+    --below: 12.5rem;
+    --unit: calc(max(100dvh - var(--above) - var(--below), 30dvh) / 460);
+
+    inset: calc((100dvh + var(--above) - var(--below)) / 2 - 354 * var(--unit)) 0 auto;
+    width: 100%;
+    height: calc(660 * var(--unit));
   }
 }
 

@@ -15,6 +15,7 @@ h2 { font-size: 1.35rem; line-height: 1.2; }
 .figures { display: flex; justify-content: space-between; align-items: baseline; font-variant-numeric: tabular-nums; }
 .figures strong { font: 700 1.2rem var(--font-heading); }
 .roster, progress { display: block; width: 100%; }
+.roster { max-height: 2rem; }
 .gone { opacity: 0.3; }
 .late strong { color: var(--red); }
 
