@@ -103,6 +103,14 @@ test "a pause neither uses up a trembling acrobat's time nor gives them more" {
   expect marked(tab, "fallen") == ["pip"]
 }
 
+test "Esc that's held a little too long leaves the game paused" {
+  tab = set_off()
+  tab.key_down("escape")
+  tab.key_repeat("escape")
+  tab.key_up("escape")
+  expect tab.is_visible("Carry on")
+}
+
 test "a screen that stutters slows the game, and never cuts the trembling short" {
   tab = set_off()
   tab.set_frame_rate(10)
