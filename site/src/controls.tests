@@ -111,6 +111,26 @@ test "Esc that's held a little too long leaves the game paused" {
   expect tab.is_visible("Carry on")
 }
 
+test "Esc or Enter acts just once however long it's held, whatever it's pressed on" {
+  key = each("escape", "enter")
+  target = each("Turn sound on", "Pause", "Carry on", "Start over", "Back upstairs")
+  tab = set_off()
+  if not tab.is_visible(target) {
+    tab.focus("Pause")
+    tab.press("enter")
+  }
+
+  tab.focus(target)
+  before = tab.screen()
+  tab.key_down(key)
+  after = tab.screen()
+  expect after != before
+  for _ in 0..3 {
+    tab.key_repeat(key)
+    expect tab.screen() == after
+  }
+}
+
 test "a screen that stutters slows the game, and never cuts the trembling short" {
   tab = set_off()
   tab.set_frame_rate(10)
