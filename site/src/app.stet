@@ -11,8 +11,16 @@ import ./stage { Performers, Stage }
 import ./title { Title }
 import ./words
 
+// A browser acts on each repeat of these keys, which would undo a pause, or press whichever button
+// has the focus next. Returns whether this was one.
+fn swallow_repeat(event: KeyEvent) -> Bool {
+  if not (event.repeat and event.key is "Escape" | "Enter") { return false }
+  event.prevent_default()
+  true
+}
+
 fn key_down(event: KeyEvent) {
-  if game.phase != :walking { return }
+  if swallow_repeat(event) or game.phase != :walking { return }
 
   // Those are the browser's shortcuts, and a Mac reports no key that's let go while ⌘ is down.
   if event.ctrl or event.meta or event.alt { return game.release_all() }
@@ -70,7 +78,7 @@ view Walking() {
 }
 
 view Interval() {
-  <dialog.Dialog class="interval" aria-label="Paused" on.close={game.resume()}>
+  <dialog.Dialog class="interval" aria-label="Paused" on.close={game.resume()} on.keydown={_ = swallow_repeat(event)}>
     <h2>"Hold it right there"</h2>
     <button class="primary" autofocus on.click={game.resume()}>"Carry on"</button>
     <button on.click={game.start(game.walk.visitor)}>"Start over"</button>
