@@ -1,5 +1,5 @@
 // What the page draws to warn the player, read back and compared with the rules.
-import test_tabs { BrowserTab, css, wait }
+import test_tabs { BrowserTab, becomes_true, css, wait }
 import ./art/camera { path_of }
 import ./player { carried, hold, marked, scales, set_off, stop_short, tap_keys, walk_to }
 import ./rules/acrobats { Acrobat }
@@ -190,4 +190,22 @@ test "the bar shows how much patience is left" {
   expect tab.attribute(css("progress"), "max") == "75000"
   left = (tab.attribute(css("progress"), "value") else "").to_int() else 0
   expect 72_950 <= left <= 73_100
+}
+
+test "the bell is still announced in a frame in which someone gives way" {
+  set_time_limit(120s)
+  tab = set_off()
+  tab.set_frame_rate(20)
+
+  // The bar counts the walk's own milliseconds. Pip will give way in the 81st frame of trembling.
+  left = "{60_000 - (15_000 - 4050)}"
+  expect becomes_true(12s, () => tab.attribute(css("progress"), "value") == left)
+  tap_keys(tab, "s a a a a")
+  wait(4s)
+  expect marked(tab, "fallen").is_empty() and not tab.is_visible("Ding-dong! “Parcel!”")
+  wait(50ms)
+  tab.press("s")
+  expect marked(tab, "fallen") == ["pip"]
+  wait(50ms)
+  expect tab.texts(css(".commentary")) == ["Ding-dong! “Parcel!”"]
 }
