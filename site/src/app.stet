@@ -78,7 +78,12 @@ view Walking() {
 }
 
 view Interval() {
-  <dialog.Dialog class="interval" aria-label="Paused" on.close={game.resume()} on.keydown={_ = swallow_repeat(event)}>
+  <dialog.Dialog
+    class="interval"
+    aria-label="Paused"
+    on.close={game.resume()}
+    on.keydown={_ = swallow_repeat(event)}
+  >
     <h2>"Hold it right there"</h2>
     <button class="primary" autofocus on.click={game.resume()}>"Carry on"</button>
     <button on.click={game.start(game.walk.visitor)}>"Start over"</button>
