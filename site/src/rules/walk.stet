@@ -208,6 +208,10 @@ pub fn Walk.advance(edit self, controls: Controls, step: Step) -> List<Event> {
     every one, _ in shape.places { @pyramid.places.has(one) == not caught.has(one) }
   }
 
+  // A fall lifts nobody.
+  claim old @has_arrived
+    or every one, place in @pyramid.places { place.row <= shape.places[one].row }
+
   // Unless someone falls, the shape changes only by that beat.
   claim if not old @has_arrived and @falls.size == (old @falls).size { identical(@pyramid, shape) }
 
@@ -259,6 +263,7 @@ fn Walk.bear_weight(edit self, step: Step) -> Event? {
       == ((old @pyramid).places.has(one) and not gives_way(old self, self, one))
   }
 
+  claim every one, place in @pyramid.places { place.row <= (old @pyramid).places[one].row }
   claim @falls.size >= (old @falls).size
   claim if @falls.size == (old @falls).size
       or every one: Acrobat { not gives_way(old self, self, one) } {
@@ -280,6 +285,7 @@ fn Walk.bear_weight(edit self, step: Step) -> Event? {
 
 fn Walk.meet_wall(edit self) -> Event? {
   claim never panics
+  claim every one, place in @pyramid.places { place.row <= (old @pyramid).places[one].row }
   claim identical(@gait.stance, (old @gait).stance) and @falls.size >= (old @falls).size
   claim if @falls.size == (old @falls).size { identical(@pyramid, old @pyramid) }
   claim if @rooms_passed == old @rooms_passed {
@@ -323,6 +329,7 @@ fn Walk.drop(edit self, fallers: [Acrobat], mishap: Mishap) -> Event? {
   }
 
   claim never panics
+  claim every one, place in @pyramid.places { place.row <= (old @pyramid).places[one].row }
   claim @falls.size == (old @falls).size + fallers.size
   claim if fallers.is_empty() { identical(self, old self) }
 
