@@ -1,6 +1,9 @@
 // What the page says when someone falls, and for how long.
+import random
 import test_tabs { BrowserTab, becomes_true, css, wait }
-import ./player { marked, set_off, stop_short, tap_keys }
+import ./player { marked, pile_up, play, set_off, stop_short, tap_keys }
+import ./rules/acrobats { Acrobat }
+import ./words { names }
 
 with test_tabs
 
@@ -71,4 +74,54 @@ test "news of a fall outranks a remark and waits out a pause, but ends with its 
   tab.press("escape")
   tab.click("Start over")
   expect commentary(tab) == "Anyone marked ✕ won’t fit through."
+}
+
+// The bar counts the walk's own milliseconds down from a minute.
+fn walk_ms(tab: BrowserTab) -> Int {
+  60_000 - ((tab.attribute(css("progress"), "value") else "").to_int() else panic("there's no bar"))
+}
+
+fn having(tab: BrowserTab, mark: Str) -> List<Acrobat> {
+  if tab.count(css("[data-{mark}]")) == 0 { return [] }
+  found = marked(tab, mark)
+  Acrobat.all.filter(one => found.has(one.name))
+}
+
+// Some twenty seconds of clumsy play.
+fn fumbling(seed: u64) -> Text {
+  moves = ["a a a", "a a", "d d", "s", "w", "up*8 w", "up*20", "right*6", "*30", "*45"]
+  var rng = random.new(seed)
+  List.filled_by(24, _ => moves[rng.below(moves.size)]).join(" ")
+}
+
+test "in every frame, each fall of the last 2.8 seconds is told, and then just the warning" {
+  set_time_limit(120s)
+  script = each("{pile_up} *10 w *80", "*170 s a a a a *75 up*70 w *60", fumbling(1), fumbling(2))
+  tab = set_off()
+  var fallen = List<Acrobat>(), told = List<(Int, Text)>(), since = Map<Acrobat, Int>()
+  play(tab, script, () => {
+    now = walk_ms(tab)
+    fallers = having(tab, "fallen").filter(one => not fallen.has(one))
+    spent = fallers.filter(one => now - (since.get(one) else now) >= 4000)
+    caught = fallers.filter(one => not spent.has(one))
+    if not spent.is_empty() { told.push((now, "{names(spent)} gave way.")) }
+    if not caught.is_empty() { told.push((now, "{names(caught)} didn’t fit.")) }
+    fallen += fallers
+    trembling = having(tab, "trembling")
+    since = Map.of(trembling, one => (one, since.get(one) else now))
+
+    var due = told.filter(((at_ms, _)) => now - at_ms < 2800).map(((_, text)) => text)
+    if not trembling.is_empty() {
+      verb = if trembling.size == 1 { "is" } else { "are" }
+      due.push("{names(trembling)} {verb} trembling! Crouch to share the load.")
+    }
+
+    if due.is_empty() {
+      expect not commentary(tab).contains("gave way") and not commentary(tab).contains("didn’t")
+    } else {
+      expect commentary(tab) == due.join(" ")
+    }
+  })
+
+  expect not told.is_empty()
 }

@@ -43,6 +43,28 @@ pub fn tap_keys(tab: BrowserTab, keys: Str) {
   for key in keys.words() { tab.press(key) }
 }
 
+// Plays at 20 frames a second, and calls `look` after each frame. In the script, "a" is a tap and
+// two frames, "up*8" holds a key for eight frames, and "*8" waits for as many.
+pub fn play(tab: BrowserTab, script: Str, look: fn()) {
+  tab.set_frame_rate(20)
+  for word in script.words() {
+    (key, frames) = word.cut('*')
+    is_held = frames is not none and key != ""
+    if is_held { tab.key_down(key) } else if key != "" { tab.press(key) }
+    for _ in 0..((frames else "2").to_int() else panic("{word} has no count")) {
+      wait(50ms)
+      look()
+    }
+
+    if is_held { tab.key_up(key) }
+  }
+}
+
+// The most commentary at once that a search of 14,000 walks found. It ends with news of eight
+// acrobats in four falls, while the other two tremble.
+pub const pile_up = "up*16 *6 left*6 up*8 a a up*8 left*6 up*8 *6 a up*8 a w a left*12 a *20 "
+  + "up*8 a right*6 *60 d a right*6 up*3"
+
 // Walks until the sign says that the troupe is in this room.
 pub fn walk_to(tab: BrowserTab, room: Str) {
   tab.key_down("up")
