@@ -83,13 +83,17 @@ main { height: 100dvh; overflow: hidden; background: var(--ink); color: var(--in
   }
 
   /* Of the stage's 660 units, the 460 from the highest mark to the scales get what's left between
-     them. The room is kept even with no commentary, so that the picture doesn't jump. */
+     them. The room is kept even with no commentary, so that the picture doesn't jump. It
+     shrinks only by the excess, when a pile of news needs more than that room. */
   .walking > .scene {
     --above: 10rem;
     --below: 12.5rem;
-    --unit: calc(max(100dvh - var(--above) - var(--below), 30dvh) / 460);
+    --commentary-top: calc(100% + 0.8rem);
+    --excess: max(100dvh - var(--below) - var(--commentary-top), 0px);
+    --unit: calc((max(100dvh - var(--above) - var(--below), 30dvh) - var(--excess)) / 460);
 
-    inset: calc((100dvh + var(--above) - var(--below)) / 2 - 354 * var(--unit)) 0 auto;
+    grid-row: auto / commentary-start;
+    inset: calc((100dvh + var(--above) - var(--below) - var(--excess)) / 2 - 354 * var(--unit)) 0 auto;
     width: 100%;
     height: calc(660 * var(--unit));
   }

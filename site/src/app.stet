@@ -71,7 +71,11 @@ view Walking() {
         <Icon name={icons.pause}/>
       </button>
     </div>
-    <Commentary warning={words.warning(game.walk)} remark={game.remark}/>
+    <Commentary
+      news={words.news(game.walk)}
+      warning={words.warning(game.walk)}
+      remark={game.remark}
+    />
     <Pads/>
   </div>
   if game.phase == :paused { <Interval/> }

@@ -192,7 +192,7 @@ test "the bar shows how much patience is left" {
   expect 72_950 <= left <= 73_100
 }
 
-test "the bell is still announced in a frame in which someone gives way" {
+test "the bell gives way to a fall in the same frame, and isn't announced later" {
   set_time_limit(120s)
   tab = set_off()
   tab.set_frame_rate(20)
@@ -207,5 +207,24 @@ test "the bell is still announced in a frame in which someone gives way" {
   tab.press("s")
   expect marked(tab, "fallen") == ["pip"]
   wait(50ms)
+  expect tab.texts(css(".commentary")) == ["Pip gave way."]
+  wait(2750ms)
+  expect tab.texts(css(".commentary")) == [""]
+}
+
+test "the bell is still announced in a frame in which someone climbs" {
+  set_time_limit(120s)
+  tab = set_off()
+  tab.set_frame_rate(20)
+
+  // A held lean's second beat comes 450 ms after its first.
+  left = "{60_000 - (15_000 - 450)}"
+  expect becomes_true(15s, () => tab.attribute(css("progress"), "value") == left)
+  tab.key_down("d")
+  wait(400ms)
+  before = scales(tab)[3]
+  expect not tab.is_visible("Ding-dong! “Parcel!”")
+  wait(50ms)
+  expect scales(tab)[3] > before + 20
   expect tab.texts(css(".commentary")) == ["Ding-dong! “Parcel!”"]
 }

@@ -125,3 +125,22 @@ test "in every frame, each fall of the last 2.8 seconds is told, and then just t
 
   expect not told.is_empty()
 }
+
+test "a screen reader is told the news, in a region that was there before it" {
+  tab = set_off()
+  expect tab.count(css("[role=log][aria-live=polite]")) == 1
+  play(tab, "up*64", () => {})
+  expect tab.texts(css("[role=log]")) == ["Tiny didn’t fit."]
+}
+
+test "a remark that's made during the news has only what's left of its own time" {
+  tab = set_off()
+  play(tab, "s a a a a *80", () => {})
+  wait(1s)
+  tab.press("w")
+  expect commentary(tab) == "Pip gave way."
+  wait(2700ms)
+  expect commentary(tab) == "Get walking first, and then stop short."
+  wait(100ms)
+  expect commentary(tab) == ""
+}

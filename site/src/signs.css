@@ -19,7 +19,18 @@ h2 { font-size: 1.35rem; line-height: 1.2; }
 .gone { opacity: 0.3; }
 .late strong { color: var(--red); }
 
-.commentary { grid-area: commentary; place-self: end center; text-align: center; }
+.commentary {
+  grid-area: 1 / 1 / -1 / -1;
+  align-self: stretch;
+  display: grid;
+  grid-template: subgrid / subgrid;
+  text-align: center;
+  pointer-events: none;
+}
+
+/* Under the troupe there's room only for a warning, so the news goes above it. */
+.news { grid-area: 1 / 2 / 3; place-self: start center; }
+.remarks { grid-area: commentary; place-self: end center; }
 
 .commentary p {
   padding: 0.45rem 1.1rem;
@@ -37,8 +48,16 @@ h2 { font-size: 1.35rem; line-height: 1.2; }
   .hint { margin-top: 0; }
 }
 
-/* A phone on its side has no room under the troupe. */
-@media (min-aspect-ratio: 5 / 4) and (max-height: 30rem) {
-  .commentary { grid-area: 1 / 2; align-self: start; }
+/* In a tall window they're both under it, in smaller type when they share that room. */
+@media (max-aspect-ratio: 5 / 4) {
+  .commentary { grid-area: commentary; grid-template: none; place-content: end center; }
+  .news, .remarks { grid-area: auto; }
+  .commentary:has(.news p):has(.urgent) p { margin-top: 0.15rem; padding: 0.2rem 0.7rem; font-size: 0.8rem; }
+}
+
+/* A phone on its side has no room under the troupe, and little above it. */
+@media (not (max-aspect-ratio: 5 / 4)) and (max-height: 30rem) {
+  .news { grid-area: room; place-self: end start; margin-right: 1rem; }
+  .remarks { grid-area: 1 / 2; align-self: start; }
   .commentary p { padding: 0.2rem 0.7rem; font-size: 0.8rem; }
 }

@@ -60,13 +60,23 @@ view Roster(aboard: [Acrobat]) {
   </svg>
 }
 
-// A warning matters more than whatever has just happened.
-pub view Commentary(warning: Text?, remark: Text?) {
-  <div class="commentary" role="status">
-    if warning is some(text) {
-      <p class="urgent">{text}</p>
-    } else if remark is some(text) {
-      <p>{text}</p>
-    }
+// News and a warning show together, and either matters more than a remark. The news is a log, so
+// that a screen reader says each sentence just once.
+pub view Commentary(news: [Text], warning: Text?, remark: Text?) {
+  <div class="commentary">
+    <div class="news" role="log" aria-live="polite">
+      if not news.is_empty() {
+        <p>
+          for sentence in news { <span>"{sentence} "</span> }
+        </p>
+      }
+    </div>
+    <div class="remarks" role="status">
+      if warning is some(text) {
+        <p class="urgent">{text}</p>
+      } else if news.is_empty() and remark is some(text) {
+        <p>{text}</p>
+      }
+    </div>
   </div>
 }

@@ -1,6 +1,6 @@
 // What's in front of what, so that the player can always see the troupe and its marks.
-import test_tabs { BrowserTab, css, wait }
-import ./player { hold, marked, set_off, stop_short, tap_keys, walk_to }
+import test_tabs { BoundingBox, BrowserTab, css, wait }
+import ./player { hold, marked, pile_up, play, set_off, stop_short, tap_keys, walk_to }
 import ./rules/visitors { Visitor }
 
 with test_tabs
@@ -131,4 +131,35 @@ test "in any window, nothing lies over the marks of the tallest troupe or of a w
 
   wait(200ms)
   expect tab.is_visible(css(".urgent")) and cluttered(tab) == []
+}
+
+// Anywhere that a mark or a scale could be, which is all across the stage from the top row down.
+fn room_for_marks(tab: BrowserTab) -> BoundingBox {
+  scene = tab.bounding_box(css(".scene"))
+  unit = min(scene.width, scene.height) / 660.0
+  (x, y) = (scene.x + scene.width / 2.0, scene.y + scene.height / 2.0 + 210.0 * unit)
+  BoundingBox {
+    x: x - 330.0 * unit,
+    y: y - 415.0 * unit,
+    width: 660.0 * unit,
+    height: 451.0 * unit,
+  }
+}
+
+test "in any window, even a pile of news covers nothing, wherever the troupe might be" {
+  set_time_limit(120s)
+  (script, stories, warnings) = each((pile_up, 4, 1), ("left*12 up*66", 1, 0))
+  tab = set_off()
+  play(tab, script, () => {})
+  expect tab.count(css(".news span")) == stories and tab.count(css(".urgent")) == warnings
+  for (width, height) in windows {
+    tab.resize(width, height)
+    news = tab.bounding_box(css(".news p"))
+    others = tab.bounding_boxes(css(".sign, .remarks p, button")) + [room_for_marks(tab)]
+    expect others.filter(other => other.overlaps(news)) == []
+    marks = tab.bounding_boxes(css(".misfit, .countdown, .scale"))
+    covers = tab.bounding_boxes(css(".commentary p"))
+    expect marks.all(mark => not covers.any(cover => cover.overlaps(mark)))
+    expect news.x >= 0.0 and news.x + news.width <= F64(width) and news.y >= 0.0
+  }
 }

@@ -1,6 +1,7 @@
 // How the game puts things into words.
 import ./rules/acrobats { Acrobat }
 import ./rules/house { Room }
+import ./rules/news { stories }
 import ./rules/verdict { Score, Shape }
 import ./rules/visitors { Visitor }
 import ./rules/walk { Event, Fall, Walk, ring_interval_ms }
@@ -54,11 +55,19 @@ pub fn remark(event: Event, walk: Walk) -> Text? {
     :too_slow => "Get walking first, and then stop short."
     :bumped => "Oof! That’s the wall. Steer to the doorway."
     :cleared => "Hup! Nobody touched the sides."
-    :fell(fallers, :knocked_off) => "{names(fallers)} didn’t fit."
-    :fell(fallers, :gave_way) => "{names(fallers)} gave way."
     :rang => "Ding-dong! “{call(walk)}”"
-    :climbed | :crouched | :stacked | :arrived => none
+    :climbed | :crouched | :stacked | :fell(_, _) | :arrived => none
   }
+}
+
+// A sentence for each recent fall, from the oldest.
+pub fn news(walk: Walk) -> List<Text> {
+  stories(walk.falls, walk.elapsed_ms).map(story => {
+    match story.mishap {
+      :knocked_off => "{names(story.fallers)} didn’t fit."
+      :gave_way => "{names(story.fallers)} gave way."
+    }
+  })
 }
 
 pub fn advice(walk: Walk) -> Str {
