@@ -1,0 +1,103 @@
+#!/usr/bin/env python3
+"""Drives the built page in Chromium, for what a page test can't do. That has only a US keyboard."""
+import fcntl, functools, http.server, json, os, shutil, signal, subprocess, tempfile, threading
+
+# The page gets a frame only when it's given one, so nothing here depends on the machine's speed.
+FAKES = """
+let waiting = new Map(), ids = 0, now = 0;
+window.requestAnimationFrame = f => (waiting.set(++ids, f), ids);
+window.cancelAnimationFrame = id => waiting.delete(id);
+window.run = async count => {
+  for (let i = 0; i < count; i++) {
+    const due = [...waiting.values()];
+    waiting.clear();
+    now += 50;
+    due.forEach(f => f(now));
+    await new Promise(done => setTimeout(done));
+  }
+};
+window.all = css => [...document.querySelectorAll(css)];
+"""
+
+
+class Page:
+    def __init__(self, profile):
+        # Chromium reads its commands from descriptor 3, and answers on 4.
+        (their_in, commands), (answers, their_out) = os.pipe(), os.pipe()
+        ends = [fcntl.fcntl(end, fcntl.F_DUPFD, 10) for end in (their_in, their_out)]
+        program = os.environ.get("CHROME_PATH") or shutil.which("chromium") or "google-chrome"
+        self.process = subprocess.Popen(
+            [program, "--headless", "--no-sandbox", "--remote-debugging-pipe", f"--user-data-dir={profile}"],
+            preexec_fn=lambda: (os.dup2(ends[0], 3), os.dup2(ends[1], 4)),
+            close_fds=False, stderr=subprocess.DEVNULL)
+        for end in ends + [their_in, their_out]:
+            os.close(end)
+        self.commands, self.answers, self.session = open(commands, "wb", 0), open(answers, "rb"), {}
+        target = self.send("Target.createTarget", url="about:blank")
+        self.session = self.send("Target.attachToTarget", flatten=True, **target)
+        self.send("Page.enable")
+        self.send("Page.addScriptToEvaluateOnNewDocument", source=FAKES)
+
+    def receive(self, is_wanted):
+        while True:
+            message = json.loads(b"".join(iter(lambda: self.answers.read(1) or exit("Chromium quit"), b"\0")))
+            if is_wanted(message):
+                return message
+
+    def send(self, method, **params):
+        self.commands.write(json.dumps(dict(self.session, id=1, method=method, params=params)).encode() + b"\0")
+        return self.receive(lambda message: "id" in message)["result"]
+
+    def ask(self, code):
+        answer = self.send("Runtime.evaluate", expression=code, awaitPromise=True, returnByValue=True)
+        assert "exceptionDetails" not in answer, answer
+        return answer["result"].get("value")
+
+    def set_off(self):
+        self.send("Page.navigate", url=address)
+        self.receive(lambda message: message.get("method") == "Page.loadEventFired")
+        while not self.ask("all('.ticket')[0]?.click(), run(2).then(() => all('.pad').length)"):
+            pass
+
+    def key(self, kind, key, code, **more):
+        """Sends a key's event, and returns the buttons that are then held down."""
+        self.send("Input.dispatchKeyEvent", type=kind, key=key, code=code, **more)
+        return self.ask("run(1).then(() => all('.down').map(button => button.ariaLabel))")
+
+
+def expect(found, wanted, what):
+    if found != wanted:
+        failures.append(f"{what}: found {found}, and not {wanted}")
+
+
+def test_the_key_marked_with_a_letter(page):
+    for keyboard, key, code, held in [
+        ("French", "a", "KeyQ", ["Lean left"]), ("French", "q", "KeyA", ["Lean left"]),
+        ("French", "w", "KeyZ", ["Stop short"]), ("Russian", "ф", "KeyA", ["Lean left"]),
+        ("Colemak", "s", "KeyD", ["Crouch"]), ("US", "q", "KeyQ", []), ("US", "z", "KeyZ", []),
+        ("US", "D", "KeyD", ["Lean right"]),
+    ]:
+        expect(page.key("keyDown", key, code), held, f"{keyboard} {key}")
+        expect(page.key("keyUp", key, code), [], f"{keyboard} {key}, let go")
+
+
+class Site(http.server.SimpleHTTPRequestHandler):
+    def log_message(self, *_):
+        pass
+
+
+signal.signal(signal.SIGALRM, lambda *_: exit("This took over five minutes"))
+signal.alarm(300)
+server = http.server.ThreadingHTTPServer(("127.0.0.1", 0), functools.partial(Site, directory=os.environ["SITE"]))
+threading.Thread(target=server.serve_forever, daemon=True).start()
+address, failures = f"http://127.0.0.1:{server.server_port}/", []
+with tempfile.TemporaryDirectory(ignore_cleanup_errors=True) as profile:
+    page = Page(profile)
+    try:
+        for test in [value for name, value in globals().items() if name.startswith("test_")]:
+            page.set_off()
+            test(page)
+    finally:
+        page.process.terminate()
+        page.process.wait()
+exit("\n".join(failures) or None)
