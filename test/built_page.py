@@ -81,6 +81,27 @@ def test_the_key_marked_with_a_letter(page):
         expect(page.key("keyUp", key, code), [], f"{keyboard} {key}, let go")
 
 
+def test_any_key_in_any_position(page):
+    shown = dict(page.ask("all('.shape button').map(b => [b.querySelector('.key').textContent, b.ariaLabel])"))
+    expect(sorted(shown), list("ADSW"), "the buttons' letters")
+    for position in "WASDQZ":
+        for key in list("wasdWASDqQzф") + ["Dead"]:
+            button = shown.get(key.upper()) or shown.get(position)
+            held, what = [button] if button else [], f"{key} where a US keyboard has {position}"
+            expect(page.key("keyDown", key, "Key" + position), held, what)
+
+            # Shift or Caps Lock changes what it types, as it repeats and as it's let go.
+            expect(page.key("keyDown", key.swapcase(), "Key" + position, autoRepeat=True), held, what + ", held")
+            expect(page.key("keyUp", "?", "Key" + position), [], what + ", let go")
+
+
+def test_two_keys_for_one_button(page):
+    page.key("keyDown", "a", "KeyQ")
+    page.key("keyDown", "q", "KeyA")
+    expect(page.key("keyUp", "Q", "KeyA"), ["Lean left"], "one of two keys, let go")
+    expect(page.key("keyUp", "A", "KeyQ"), [], "both keys, let go")
+
+
 class Site(http.server.SimpleHTTPRequestHandler):
     def log_message(self, *_):
         pass
