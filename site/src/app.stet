@@ -29,7 +29,7 @@ fn key_down(event: KeyEvent) {
     return game.pause()
   }
 
-  button = button_for(event.code) else return
+  button = button_for(event.key, event.code) else return
   event.prevent_default()
   if event.repeat {
     game.hold(button, :key(event.code))

@@ -5,17 +5,22 @@ import ./rules/walk { Move }
 
 pub type Button = forward | back | left | right | stop | crouch | lean_left | lean_right
 
-// These are physical keys, so the left hand's four stay together on any keyboard.
-pub table button_for(code: Str) -> Button? {
-  "ArrowUp"         => :forward
-  "ArrowDown"       => :back
-  "ArrowLeft"       => :left
-  "ArrowRight"      => :right
-  "KeyW" or "Space" => :stop
-  "KeyS"            => :crouch
-  "KeyA"            => :lean_left
-  "KeyD"            => :lean_right
-  else              => none
+// `key` is what a key types, and `code` is where it is. The letter on a button comes first. The
+// positions keep the left hand's four together, and serve a keyboard that has no such letters.
+pub table button_for(key: Str, code: Str) -> Button? {
+  "w" or "W" | _                 => :stop
+  "s" or "S" | _                 => :crouch
+  "a" or "A" | _                 => :lean_left
+  "d" or "D" | _                 => :lean_right
+  _          | "KeyW" or "Space" => :stop
+  _          | "KeyS"            => :crouch
+  _          | "KeyA"            => :lean_left
+  _          | "KeyD"            => :lean_right
+  _          | "ArrowUp"         => :forward
+  _          | "ArrowDown"       => :back
+  _          | "ArrowLeft"       => :left
+  _          | "ArrowRight"      => :right
+  _          | _                 => none
 }
 
 // What a button does at the moment that it's pressed.
@@ -27,7 +32,8 @@ pub table move_for(button: Button) -> Move? {
   else        => none
 }
 
-// A key and a finger can hold the same button, which stays down until both let go.
+// A key and a finger can hold the same button, which stays down until both let go. A key is known
+// by its position, since what it types can change while it's down.
 pub type Finger = key(Text) | pointer(Int)
 pub data Held { buttons: Map<Finger, Button> = Map() }
 
