@@ -1,5 +1,5 @@
 #!/usr/bin/env python3
-"""Drives the built page in Chromium, for what a page test can't do. That has only a US keyboard."""
+"""Drives the built page in Chromium, for what a page test can't do. That has no ears, and a US keyboard."""
 import fcntl, functools, http.server, json, os, shutil, signal, subprocess, tempfile, threading
 
 # The page gets a frame only when it's given one, so nothing here depends on the machine's speed.
@@ -16,6 +16,9 @@ window.run = async count => {
     await new Promise(done => setTimeout(done));
   }
 };
+window.notes = 0;
+OscillatorNode.prototype.start = () => notes++;
+OscillatorNode.prototype.stop = () => {};
 window.all = css => [...document.querySelectorAll(css)];
 """
 
@@ -100,6 +103,18 @@ def test_two_keys_for_one_button(page):
     page.key("keyDown", "q", "KeyA")
     expect(page.key("keyUp", "Q", "KeyA"), ["Lean left"], "one of two keys, let go")
     expect(page.key("keyUp", "A", "KeyQ"), [], "both keys, let go")
+
+
+def test_the_bell_sounds_during_news(page):
+    def run_until(ms):
+        page.ask(f"run(({ms} - (60000 - all('progress')[0].value)) / 50)")
+        return page.ask("[all('.commentary')[0].textContent.trim(), notes]")
+
+    run_until(11_800)
+    page.key("keyDown", "ArrowUp", "ArrowUp")
+    said, notes = run_until(14_950)
+    expect(said, "Tiny didn’t fit.", "before the bell")
+    expect(run_until(15_000), [said, notes + 2], "the bell's two notes")
 
 
 class Site(http.server.SimpleHTTPRequestHandler):
