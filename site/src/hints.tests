@@ -1,0 +1,38 @@
+// What the sign tells the player to do about the next doorway.
+import test_tabs { BrowserTab, css, wait }
+import ./player { hold, marked, set_off, stop_short, walk_to }
+
+with test_tabs
+
+fn hint(tab: BrowserTab) -> Text { tab.texts(css(".hint")).join("") }
+
+test "the rehearsal's shape only needs steering, but no spot gets six rows through" {
+  tab = set_off()
+  expect marked(tab, "misfit") == ["tiny"] and hint(tab) == "That shape fits. Steer right."
+  for _ in 0..2 { stop_short(tab) }
+
+  expect hint(tab) == "Walk on, and steer right to line up with the arch."
+}
+
+test "once the shape is right for the attic or the linen room, the sign says which way to steer" {
+  set_time_limit(120s)
+  tab = set_off()
+  hold(tab, "right", 500ms)
+  walk_to(tab, "The attic")
+  expect hint(tab) == "Mind the beam. Crouch to spread the rows."
+  tab.press("s")
+  wait(1s)
+  expect marked(tab, "misfit") == ["kofi"] and hint(tab) == "That shape fits. Steer left."
+
+  hold(tab, "left", 500ms)
+  walk_to(tab, "The linen room")
+  expect hint(tab) == "Too wide! Get walking, then stop short to stack higher."
+  for _ in 0..2 { stop_short(tab) }
+
+  expect hint(tab) == "That shape fits. Steer left."
+  hold(tab, "left", 500ms)
+  wait(1s)
+  expect hint(tab) == "That fits. Walk on!"
+  hold(tab, "left", 2s)
+  expect hint(tab) == "That shape fits. Steer right."
+}
