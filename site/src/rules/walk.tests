@@ -1,3 +1,5 @@
+import ../words
+import ./bodies { Stance }
 import ./loads
 import ./places { Place, place_width }
 import ./pyramid { standing_in }
@@ -361,4 +363,73 @@ test "no shape is ever stuck, since steering finds a gap for some of the bottom 
       expect has_gap
     }
   }
+}
+
+// Steers to each wall to find its reach, and tries the doorway at every unit between the two.
+fn spots_that_fit(take walk: Walk) -> List<F64> {
+  var ends = List<F64>(), spots = List<F64>()
+  for steer in [-1, 1] {
+    for _ in 0..100 { walk.move_along(Controls { steer }, 50) }
+
+    ends.push(walk.gait.stance.x)
+  }
+
+  (doorway, aboard) = (walk.room().doorway(), walk.pyramid.aboard())
+  for step in 0..=(ends[1] - ends[0]).to_int_clamped() {
+    stance = Stance { x: ends[0] + F64(step) }
+    if aboard.all(one => doorway.lets_through(stance.body(walk.pyramid, one))) {
+      spots.push(stance.x)
+    }
+  }
+
+  spots
+}
+
+// What the sign may say, which is either of two things if the stretch that fits is very narrow.
+fn true_advice(walk: Walk, spots: [F64]) -> List<Text> {
+  (x, room) = (walk.gait.stance.x, walk.room())
+  if room == :hall { return [room.hint] }
+  if walk.misfits().is_empty() { return ["That fits. Walk on!"] }
+  if misfits(walk.pyramid, Stance { x }, room.doorway()).is_empty() {
+    return ["That shape fits. Hold steady."]
+  }
+
+  nearest = spots.min_by(spot => (spot - x).abs()) else return [room.hint]
+  steer = "That shape fits. Steer {if nearest < x { "left" } else { "right" }}."
+  if spots.size >= 6 { [steer] } else { [steer, room.hint] }
+}
+
+// Reads the sign as this shape sways across a room and back.
+fn check_advice(pyramid: Pyramid, room: Room) {
+  visitor = if Visitor.neighbor.route().has(room) { Visitor.neighbor } else { :impresario }
+  rooms_passed = visitor.route().find(room) else panic("no route has that room")
+  var walk = walk_with(pyramid, visitor: visitor, rooms_passed: rooms_passed)
+  spots = spots_that_fit(walk)
+  for steer in List.filled(12, -1) + List.filled(24, 1) {
+    expect true_advice(walk, spots).has(words.advice(walk))
+    for _ in 0..4 {
+      walk.move_along(Controls { steer, lean: if steer < 0 { :left } else { :right } }, 50)
+    }
+  }
+}
+
+test "the sign tells the truth in every room, for every height and lean" {
+  set_time_limit(120s)
+  room = each(Room.all)
+  for height in 2..=6 {
+    for beats in -4..=4 {
+      var pyramid = Pyramid.stacked(Acrobat.all, height)
+      for _ in 0..beats.abs() {
+        _ = pyramid.lean(if beats < 0 { :left } else { :right })
+      }
+
+      check_advice(pyramid, room)
+    }
+  }
+}
+
+test "the sign tells the truth whoever has fallen" (moves: List<loads.Move>, room: Room) {
+  set_time_limit(120s)
+  pyramid = loads.after(moves)
+  if not pyramid.places.is_empty() { check_advice(pyramid, room) }
 }
