@@ -27,7 +27,7 @@ test "those who wouldn't fit are marked, and the outline is solid once all would
   tab = set_off()
   expect marked(tab, "misfit") == ["tiny"] and tab.is_visible("Anyone marked ✕ won’t fit through.")
   expect tab.count(css(".guide.fits")) == 0
-  expect tab.texts(css(".hint")) == ["Walk on, and steer right to line up with the arch."]
+  expect tab.texts(css(".hint")) == ["That shape fits. Steer right."]
   hold(tab, "right", 600ms)
   expect marked(tab, "misfit").is_empty() and tab.count(css(".guide.fits")) == 1
   expect tab.texts(css(".hint")) == ["That fits. Walk on!"]

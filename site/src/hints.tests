@@ -1,6 +1,6 @@
 // What the sign tells the player to do about the next doorway.
-import test_tabs { BrowserTab, css, wait }
-import ./player { hold, marked, set_off, stop_short, walk_to }
+import test_tabs { BrowserTab, becomes_true, css, wait }
+import ./player { hold, marked, play, set_off, stop_short, walk_to }
 
 with test_tabs
 
@@ -35,4 +35,22 @@ test "once the shape is right for the attic or the linen room, the sign says whi
   expect hint(tab) == "That fits. Walk on!"
   hold(tab, "left", 2s)
   expect hint(tab) == "That shape fits. Steer right."
+}
+
+test "while only the sway marks someone, the sign says to hold steady" {
+  set_time_limit(120s)
+  tab = set_off()
+  play(tab, "right*10 up*62 s left*10 up*66 up*8 w *6 up*8 w *6", () => {})
+  tab.key_down("left")
+  expect becomes_true(2s, () => hint(tab) == "That shape fits. Steer right.")
+  tab.key_up("left")
+  wait(2s)
+
+  // The bottom row is back in line while the top rows still lag behind.
+  tab.key_down("right")
+  expect becomes_true(1s, () => hint(tab) != "That shape fits. Steer right.")
+  expect hint(tab) == "That shape fits. Hold steady." and not marked(tab, "misfit").is_empty()
+  tab.key_up("right")
+  wait(2s)
+  expect hint(tab) == "That fits. Walk on!"
 }

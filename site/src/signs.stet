@@ -2,10 +2,15 @@
 // waited.
 import ./art/figure { Head }
 import ./rules/acrobats { Acrobat }
+import ./rules/leeway { Leeway }
 import ./rules/walk { Walk }
 import ./words
 
 pub view RoomSign(walk: Walk) {
+  // These two keep the leeway from being found again until the shape or the room changes.
+  live pyramid = walk.pyramid
+  live room = walk.room()
+  live leeway = Leeway(@pyramid, @room.doorway())
   count = walk.visitor.doorway_count()
 
   <section class="sign room-sign">
@@ -17,7 +22,7 @@ pub view RoomSign(walk: Walk) {
       }
     </p>
     <h2>{walk.room().title}</h2>
-    <p class="hint">{words.advice(walk)}</p>
+    <p class="hint">{words.advice(walk, @leeway)}</p>
   </section>
 }
 

@@ -1,6 +1,7 @@
 // How the game puts things into words.
 import ./rules/acrobats { Acrobat }
 import ./rules/house { Room }
+import ./rules/leeway { Leeway }
 import ./rules/news { stories }
 import ./rules/verdict { Score, Shape }
 import ./rules/visitors { Visitor }
@@ -70,11 +71,15 @@ pub fn news(walk: Walk) -> List<Text> {
   })
 }
 
-pub fn advice(walk: Walk) -> Str {
-  if walk.room() != :hall and walk.misfits().is_empty() {
-    "That fits. Walk on!"
-  } else {
-    walk.room().hint
+// `leeway` is that of the walk's shape and its next doorway.
+pub fn advice(walk: Walk, leeway: Leeway) -> Str {
+  if walk.room() == :hall { return walk.room().hint }
+  match leeway.advice(walk.gait.stance) {
+    :walk_on => "That fits. Walk on!"
+    :hold_steady => "That shape fits. Hold steady."
+    :steer(:left) => "That shape fits. Steer left."
+    :steer(:right) => "That shape fits. Steer right."
+    :reshape => walk.room().hint
   }
 }
 

@@ -1,6 +1,6 @@
 // Where the acrobats are in the room, and who would hit the doorway.
 import ./acrobats { Acrobat }
-import ./house { Doorway }
+import ./house { Doorway, half_width }
 import ./outlines { Area, Point }
 import ./pyramid { Pyramid }
 
@@ -29,6 +29,15 @@ pub fn Stance.body(self, pyramid: Pyramid, acrobat: Acrobat) -> Area {
     bottom: y + 1.0,
     top: y + body_height,
   }
+}
+
+// How far from the middle of the room anyone's feet can be steered.
+const reach = (half_width - 2.0 * body_half_width).to_int_clamped()
+
+// The least and the greatest x of a stance that keeps this shape clear of the side walls.
+pub fn steering_limits(pyramid: Pyramid) -> (Int, Int) {
+  offsets = pyramid.places.values().map(place => place.x() - pyramid.middle())
+  (-reach - (offsets.min() else 0), reach - (offsets.max() else 0))
 }
 
 pub fn misfits(pyramid: Pyramid, stance: Stance, doorway: Doorway) -> List<Acrobat> {

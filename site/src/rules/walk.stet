@@ -1,8 +1,8 @@
 // One walk through the house, from the ring of the bell to the front door.
 import ./acrobats { Acrobat }
-import ./bodies { body_half_width, misfits }
+import ./bodies { misfits, steering_limits }
 import ./gait { Controls, Gait }
-import ./house { Room, half_width, room_length }
+import ./house { Room, room_length }
 import ./loads { Load, Percent, bottom_row, loads }
 import ./outlines { Point }
 import ./places { Side }
@@ -234,9 +234,8 @@ fn Walk.move_along(edit self, controls: Controls, step: Step) {
   @gait.keep_beyond(furthest_back)
 
   // There's room between the walls for any shape, as shapes.tests shows.
-  offsets = @pyramid.places.values().map(place => place.x() - @pyramid.middle())
-  reach = half_width - 2.0 * body_half_width
-  @gait.keep_between(-reach - F64(offsets.min() else 0), reach - F64(offsets.max() else 0))
+  (left, right) = steering_limits(@pyramid)
+  @gait.keep_between(F64(left), F64(right))
 }
 
 fn Walk.keep_leaning(edit self, lean: Side?) -> Event? {

@@ -1,5 +1,7 @@
 import ../words
-import ./bodies { Stance }
+import ./bodies { Stance, body_half_width }
+import ./house { half_width }
+import ./leeway { Leeway }
 import ./loads
 import ./places { Place, place_width }
 import ./pyramid { standing_in }
@@ -404,9 +406,9 @@ fn check_advice(pyramid: Pyramid, room: Room) {
   visitor = if Visitor.neighbor.route().has(room) { Visitor.neighbor } else { :impresario }
   rooms_passed = visitor.route().find(room) else panic("no route has that room")
   var walk = walk_with(pyramid, visitor: visitor, rooms_passed: rooms_passed)
-  spots = spots_that_fit(walk)
+  (spots, leeway) = (spots_that_fit(walk), Leeway(pyramid, room.doorway()))
   for steer in List.filled(12, -1) + List.filled(24, 1) {
-    expect true_advice(walk, spots).has(words.advice(walk))
+    expect true_advice(walk, spots).has(words.advice(walk, leeway))
     for _ in 0..4 {
       walk.move_along(Controls { steer, lean: if steer < 0 { :left } else { :right } }, 50)
     }
