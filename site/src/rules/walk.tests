@@ -188,6 +188,29 @@ test "when weight and a doorway tell in the same step, each takes only its own" 
   expect walk.pyramid.places.size == 9 - caught.size
 }
 
+test "a held lean doesn't rest at a doorway, so a late beat can cost someone who wasn't marked" {
+  var walk = Walk(:postie)
+  steer_to(edit walk, 50.0)
+  for _ in 0..2 { _ = walk.perform(:lean(:left)) }
+
+  while walk.gait.distance < walk.wall() - 4.0 { _ = walk.advance(forward, 10) }
+
+  expect walk.misfits().is_empty()
+  expect walk.advance(Controls { stride: 1, lean: :left }, 20)
+    == [:climbed, :fell([:remy], :knocked_off)]
+}
+
+test "climbers keep climbing toward a side wall, and the troupe is pushed clear of it" {
+  var walk = Walk(:postie)
+  _ = hold(edit walk, Controls { steer: -1 }, 3000)
+  expect walk.gait.stance.x == -190.0
+  for _ in 0..3 { expect walk.perform(:lean(:left)) == :climbed }
+
+  _ = hold(edit walk, Controls {}, 20)
+  expect walk.pyramid == loads.after(List.filled(3, loads.Move.lean(:left)))
+  expect walk.gait.stance.x == -160.0
+}
+
 test "a held lean sways the weight onto that side" {
   var walk = walk_with(Pyramid.stacked([:bruno, :olga, :lola], 2))
   (lean, kilos) = each((Side.left, [98 + 32, 91 + 22]), (Side.right, [98 + 23, 91 + 31]))
