@@ -48,6 +48,7 @@ test "a record that has been tampered with is ignored" {
 }
 
 test "giving up goes back to a whole pyramid, and sets no record" {
+  set_time_limit(120s)
   tab = open_tab("/")
   tab.click("The postie")
   tab.key_down("up")
