@@ -29,7 +29,9 @@ pub fn stories(falls: [Fall], now_ms: Int) -> List<Story> {
   groups = recent.group_by(fall => (fall.mishap, fall.at_ms))
   prove every cause, together in groups {
     every fall in together {
-      any other in falls { identical(other, fall) and (other.mishap, other.at_ms) == cause }
+      any other in falls {
+        identical(other, fall) and (other.mishap, other.at_ms) == cause
+      }
     }
   }
 
