@@ -11,7 +11,7 @@ test "the rehearsal's shape only needs steering, but no spot gets six rows throu
   expect marked(tab, "misfit") == ["tiny"] and hint(tab) == "That shape fits. Steer right."
   for _ in 0..2 { stop_short(tab) }
 
-  expect hint(tab) == "Walk on, and steer right to line up with the arch."
+  expect hint(tab) == "The arch suits a tidy pyramid, four rows high."
 }
 
 test "once the shape is right for the attic or the linen room, the sign says which way to steer" {

@@ -71,15 +71,24 @@ pub fn news(walk: Walk) -> List<Text> {
   })
 }
 
+// What to do in this room, when steering won't help.
+fn hint(walk: Walk) -> Str {
+  if walk.room() == :music_room and walk.pyramid.places.size < 10 {
+    return "Keep the bottom row left of the piano."
+  }
+
+  walk.room().hint
+}
+
 // `leeway` is that of the walk's shape and its next doorway.
 pub fn advice(walk: Walk, leeway: Leeway) -> Str {
-  if walk.room() == :hall { return walk.room().hint }
+  if walk.room() == :hall { return hint(walk) }
   match leeway.advice(walk.gait.stance) {
     :walk_on => "That fits. Walk on!"
     :hold_steady => "That shape fits. Hold steady."
     :steer(:left) => "That shape fits. Steer left."
     :steer(:right) => "That shape fits. Steer right."
-    :reshape => walk.room().hint
+    :reshape => hint(walk)
   }
 }
 

@@ -7,7 +7,7 @@ pub const ceiling = 500.0
 pub const room_length = 760.0
 
 pub table Room | title: Str           | hint: Str {
-  studio       | "The rehearsal room" | "Walk on, and steer right to line up with the arch."
+  studio       | "The rehearsal room" | "The arch suits a tidy pyramid, four rows high."
   attic        | "The attic"          | "Mind the beam. Crouch to spread the rows."
   linen_room   | "The linen room"     | "Too wide! Get walking, then stop short to stack higher."
   landing      | "The landing"        | "Four rows high, then lean right to get round the lamp."

@@ -419,9 +419,15 @@ fn true_advice(walk: Walk, spots: [F64]) -> List<Text> {
     return ["That shape fits. Hold steady."]
   }
 
-  nearest = spots.min_by(spot => (spot - x).abs()) else return [room.hint]
+  hint = if room == :music_room and walk.pyramid.aboard().size <= 9 {
+    "Keep the bottom row left of the piano."
+  } else {
+    room.hint
+  }
+
+  nearest = spots.min_by(spot => (spot - x).abs()) else return [hint]
   steer = "That shape fits. Steer {if nearest < x { "left" } else { "right" }}."
-  if spots.size >= 6 { [steer] } else { [steer, room.hint] }
+  if spots.size >= 6 { [steer] } else { [steer, hint] }
 }
 
 // Reads the sign as this shape sways across a room and back.
@@ -457,4 +463,27 @@ test "the sign tells the truth whoever has fallen" (moves: List<loads.Move>, roo
   set_time_limit(120s)
   pyramid = loads.after(moves)
   if not pyramid.places.is_empty() { check_advice(pyramid, room) }
+}
+
+fn in_the_music_room(troupe: [Acrobat], height: Int) -> Walk {
+  walk_with(Pyramid.stacked(troupe, height), visitor: :impresario, rooms_passed: 6)
+}
+
+test "the music room has another hint for fewer than ten" {
+  (count, hint) = each(
+    (9, "Keep the bottom row left of the piano."),
+    (10, "Five rows high, then lean far right, out over the piano."),
+  )
+  walk = in_the_music_room(Acrobat.all[..count], 3)
+  expect words.advice(walk, Leeway(walk.pyramid, walk.room().doorway())) == hint
+}
+
+test "five rows, one beat left and four beats right get any nine past the piano" {
+  absent = each(Acrobat.all)
+  var walk = in_the_music_room(Acrobat.all.filter(one => one != absent), 5)
+  steer_to(edit walk, -62.0)
+  _ = hold(edit walk, forward, 1500)
+  for side in [Side.left, :right, :right, :right, :right] { _ = walk.perform(:lean(side)) }
+
+  expect walk_through(edit walk) == [:cleared] and walk.pyramid.aboard().size == 9
 }
