@@ -56,7 +56,7 @@ view Page() {
 
 view Walking() {
   <div class="walking">
-    <Stage walk={game.walk}><Performers walk={game.walk}/></Stage>
+    <Stage walk={game.walk} has_scales={true}><Performers walk={game.walk}/></Stage>
     <RoomSign walk={game.walk}/>
     <TroupeSign walk={game.walk}/>
     <div class="tools">

@@ -17,11 +17,12 @@ fn mood(walk: Walk, misfits: [Acrobat], acrobat: Acrobat) -> Mood {
 }
 
 // The children are drawn where the troupe stands.
-pub view Stage(walk: Walk, children: view()) {
+pub view Stage(walk: Walk, children: view(), has_scales: Bool = false) {
   live route = walk.visitor.route()
   live camera = Camera.following(@route, walk.gait.distance)
   live falls = walk.falls.sorted_by(fall => -distance_of(fall, walk.elapsed_ms))
   live ahead = @falls.count(fall => distance_of(fall, walk.elapsed_ms) > walk.gait.distance)
+  live jolt = "translate(0 {@camera.jolt.to_fixed(1)})"
   here = walk.rooms_passed
 
   // Things are painted from the furthest to the nearest.
@@ -40,7 +41,7 @@ pub view Stage(walk: Walk, children: view()) {
     for fall in @falls[..@ahead] key fall.acrobat {
       <Tumble fall={fall} now_ms={walk.elapsed_ms} camera={@camera} route={@route}/>
     }
-    <g transform="translate(0 {@camera.jolt.to_fixed(1)})">children()</g>
+    <g transform={@jolt}>children()</g>
     // This fades from when it's first drawn, so it stays even once it's behind the camera.
     if here > 0 {
       <g key={here} class="passed room-{behind.name}">
@@ -50,6 +51,8 @@ pub view Stage(walk: Walk, children: view()) {
     for fall in @falls[@ahead..] key fall.acrobat {
       <Tumble fall={fall} now_ms={walk.elapsed_ms} camera={@camera} route={@route}/>
     }
+    // The troupe can be steered behind anyone who has fallen, so the scales come last of all.
+    if has_scales { <g transform={@jolt}><Scales walk={walk}/></g> }
   </svg>
 }
 
@@ -65,7 +68,6 @@ pub view Performers(walk: Walk) {
   }
   <Troupe pyramid={walk.pyramid} stance={walk.gait.stance} moods={@moods} stride={stride}/>
   <Warnings walk={walk} misfits={@misfits}/>
-  <Scales walk={walk}/>
 }
 
 view FarWall(camera: Camera, route: [Room], index: Int) {

@@ -60,6 +60,18 @@ test "someone who has fallen is behind the troupe once it has backed away past t
   expect is_painted_over(tab, riders, fallen("pip"))
 }
 
+test "someone who has fallen in front of the troupe doesn't cover a scale" {
+  set_time_limit(120s)
+  tab = set_off()
+  for _ in 0..2 { stop_short(tab) }
+
+  wait(5s)
+  expect marked(tab, "fallen") == ["bruno"] and tab.count(css(".scale", text: "78 kg")) == 1
+  expect is_painted_over(tab, fallen("bruno"), riders)
+  expect is_painted_over(tab, "g:has(.scale)", fallen("bruno"))
+  expect tab.count(css(".scene > :last-child .scale")) == tab.count(css(".scale"))
+}
+
 // The troupe is drawn at a scale of 1, and whatever is nearer is larger.
 fn scale_of(tab: BrowserTab, name: Str) -> F64 {
   transform = tab.attribute(css(fallen(name)), "transform") else ""

@@ -18,7 +18,7 @@
 .dial { fill: var(--ink); }
 .time-left { fill: none; stroke: var(--gold); stroke-width: 5; }
 
-.scale rect { fill: #2a1626d8; }
+.scale rect { fill: var(--ink); }
 .scale.overloaded rect { fill: #c81e15; }
 .scale text { fill: var(--paper); font-size: 14px; font-weight: 700; text-anchor: middle; }
 .scale tspan { font-size: 9px; font-weight: 400; }
