@@ -11,7 +11,7 @@ pub view RoomSign(walk: Walk) {
   live pyramid = walk.pyramid
   live room = walk.room()
   live leeway = Leeway(@pyramid, @room.doorway())
-  count = walk.visitor.doorway_count()
+  count = walk.doorway_count()
 
   <section class="sign room-sign">
     <p class="overline">
@@ -28,7 +28,7 @@ pub view RoomSign(walk: Walk) {
 
 pub view TroupeSign(walk: Walk) {
   live aboard = walk.pyramid.aboard()
-  patience_ms = walk.visitor.patience_seconds * 1000
+  patience_ms = walk.patience_seconds() * 1000
 
   <section class="sign troupe-sign">
     <div>
@@ -37,7 +37,7 @@ pub view TroupeSign(walk: Walk) {
       </p>
       <Roster aboard={@aboard}/>
     </div>
-    <div class.late={not walk.score().earns(:punctual, walk.visitor)}>
+    <div class.late={not walk.is_in_time()}>
       <p class="figures" role="timer">
         <strong>{words.clock(walk.elapsed_ms)}</strong>" "
         <span>"of {words.clock(patience_ms)}"</span>

@@ -18,7 +18,7 @@ fn mood(walk: Walk, misfits: [Acrobat], acrobat: Acrobat) -> Mood {
 
 // The children are drawn where the troupe stands.
 pub view Stage(walk: Walk, children: view(), has_scales: Bool = false) {
-  live route = walk.visitor.route()
+  live route = walk.route()
   live camera = Camera.following(@route, walk.gait.distance)
   live falls = walk.falls.sorted_by(fall => -distance_of(fall, walk.elapsed_ms))
   live ahead = @falls.count(fall => distance_of(fall, walk.elapsed_ms) > walk.gait.distance)

@@ -57,12 +57,14 @@ pub table Star | title: Str {
 pub data Score { aboard: Int, ms: Int } where 0 <= aboard <= 10 and ms >= 0
 Score is Json
 
+// The clock shows whole seconds, and a time that it shows as the limit is in time.
+pub fn Score.is_within(self, seconds: Int) -> Bool { @ms / 1000 <= seconds }
+
 pub fn Score.earns(self, star: Star, visitor: Visitor) -> Bool {
   match star {
     :crowd => @aboard >= 7
     :everyone => @aboard == 10
-    // The clock shows whole seconds, and a time that it shows as the limit is in time.
-    :punctual => @ms / 1000 <= visitor.patience_seconds
+    :punctual => @is_within(visitor.patience_seconds)
   }
 }
 

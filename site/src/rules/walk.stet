@@ -1,6 +1,7 @@
 // One walk through the house, from the ring of the bell to the front door.
 import ./acrobats { Acrobat }
 import ./bodies { misfits, steering_limits }
+import ./caller { Caller }
 import ./gait { Controls, Gait }
 import ./house { Room, room_length }
 import ./loads { Load, Percent, bottom_row, loads }
@@ -50,6 +51,9 @@ pub type Event =
 
 pub type Walk {
   pub readonly visitor: Visitor,
+  // On a busy day, the route and the time are this caller's, and not the visitor's own.
+  pub readonly caller: Caller? = none,
+  pub readonly sitting_out: List<Acrobat> = [],
   pub readonly pyramid: Pyramid = Pyramid.rehearsal(),
   pub readonly strain: Strain = Strain(),
   pub readonly gait: Gait = Gait(clearance),
@@ -59,16 +63,24 @@ pub type Walk {
   pub readonly has_arrived: Bool = false,
   next_beat_ms: Int = 0,
 }
-  claim 0 <= @rooms_passed < @visitor.route().size
+  claim 0 <= @rooms_passed < @route().size
   // Nobody has trembled for longer than the walk has lasted.
   claim every one: Acrobat { @strain.trembled_ms(one) <= @elapsed_ms }
   // Someone always gets the door.
   claim not @pyramid.places.is_empty()
-  // Each acrobat is either aboard, or has fallen just once.
+  // Each acrobat is just one of these: aboard, fallen just once, or sitting out.
   claim every one: Acrobat {
-    @pyramid.places.has(one) != @falls.any(fall => fall.acrobat == one)
+    if @sitting_out.has(one) {
+      not @pyramid.places.has(one) and not @has_fallen(one)
+    } else {
+      @pyramid.places.has(one) != @has_fallen(one)
+    }
   }
   claim @falls.all_distinct(fall => fall.acrobat)
+  // No play changes who is at the door, or who is sitting out.
+  claim every pub method {
+    @visitor == old @visitor and @caller == old @caller and @sitting_out == old @sitting_out
+  }
   // Nothing but the passing of time makes anyone tremble, or brings them relief.
   claim every pub method except [advance] {
     identical(@strain, old @strain) and @elapsed_ms == old @elapsed_ms
@@ -94,7 +106,40 @@ pub fn Walk.new(visitor: Visitor) -> Walk {
   Walk { visitor }
 }
 
-pub fn Walk.room(self) -> Room { @visitor.route()[@rooms_passed] }
+// The walk to one of a busy day's callers, on which just these acrobats set off.
+pub fn Walk.to_caller(caller: Caller, troupe: [Acrobat]) -> Walk {
+  proved require 4 <= troupe.size <= 10 and troupe.all_distinct(one => one)
+  claim result.caller == caller and result.visitor == caller.visitor()
+  claim identical(result.pyramid, Pyramid.stacked(troupe, 4))
+  claim every one: Acrobat { result.sitting_out.has(one) != troupe.has(one) }
+  claim result.falls.is_empty() and result.elapsed_ms == 0 and not result.has_arrived
+
+  Walk {
+    visitor: caller.visitor(),
+    caller,
+    sitting_out: Acrobat.all.filter(one => not troupe.has(one)),
+    pyramid: Pyramid.stacked(troupe, 4),
+  }
+}
+
+pub fn Walk.route(self) -> List<Room> {
+  if @caller is some(caller) { caller.route } else { @visitor.route() }
+}
+
+// The last doorway on a route is the front door, which needs no fitting.
+pub fn Walk.doorway_count(self) -> Int { @route().size - 1 }
+
+pub fn Walk.room(self) -> Room { @route()[@rooms_passed] }
+
+pub fn Walk.patience_seconds(self) -> Int {
+  if @caller is some(caller) { caller.patience_seconds() } else { @visitor.patience_seconds }
+}
+
+pub fn Walk.is_in_time(self) -> Bool { @score().is_within(@patience_seconds()) }
+
+pub fn Walk.has_fallen(self, acrobat: Acrobat) -> Bool {
+  @falls.any(fall => fall.acrobat == acrobat)
+}
 
 pub fn Walk.score(self) -> Score {
   claim never panics

@@ -1,5 +1,6 @@
 import ../words
 import ./bodies { Stance, body_half_width }
+import ./caller { DayNumber }
 import ./house { half_width }
 import ./leeway { Leeway }
 import ./loads
@@ -351,7 +352,27 @@ test "however badly it's played, everyone is accounted for" (
   fumbles: List<Fumble>,
 ) {
   set_time_limit(120s)
-  var walk = Walk(visitor)
+  fumble_along(Walk(visitor), fumbles)
+}
+
+test "and so they are on a busy day, whoever sits out" (
+  day: DayNumber,
+  absent: (Acrobat?, Acrobat?, Acrobat?),
+  fumbles: List<Fumble>,
+) {
+  set_time_limit(120s)
+  troupe = Acrobat.all.filter(one => not [absent.0, absent.1, absent.2].has(one))
+  fumble_along(Walk.to_caller(Caller.first(day), troupe), fumbles)
+}
+
+test "those who sit out aren't in the four rows that set off, and haven't fallen" {
+  walk = Walk.to_caller(Caller.first(7).next(), Acrobat.all.filter(one => one != :tiny))
+  expect walk.sitting_out == [:tiny] and walk.falls.is_empty()
+  expect walk.scales().map(load => load.kilos) == [126, 230, 175, 72]
+  expect walk.visitor == :neighbor and walk.patience_seconds() == 66 and walk.doorway_count() == 5
+}
+
+fn fumble_along(take walk: Walk, fumbles: [Fumble]) {
   for fumble in fumbles {
     match fumble {
       :tap(move) => _ = walk.perform(move)
@@ -363,7 +384,8 @@ test "however badly it's played, everyone is accounted for" (
 
     aboard = walk.pyramid.aboard()
     expect not aboard.is_empty()
-    expect (aboard + walk.falls.map(fall => fall.acrobat)).sorted_by(one => Int(one)) == Acrobat.all
+    everyone = aboard + walk.falls.map(fall => fall.acrobat) + walk.sitting_out
+    expect everyone.sorted_by(one => Int(one)) == Acrobat.all
     expect walk.wall() - room_length <= walk.gait.distance < walk.wall()
   }
 }
