@@ -1,0 +1,93 @@
+// A busy day, from one caller to the next. The present walk holds all that there is to know of it.
+import ./acrobats { Acrobat }
+import ./caller { Caller, DayNumber, Pose }
+import ./gait { Controls }
+import ./strain { Step }
+import ./verdict { shape_of }
+import ./walk { Move, Walk }
+
+const fewest_to_please = 7
+
+pub type Demand = crowd | punctual | pose
+
+// An ordinary visitor asks for none.
+pub fn pose_asked(walk: Walk) -> Pose? { (try walk.caller).asks_for(walk.pyramid.places.size) }
+
+pub fn meets(walk: Walk, demand: Demand) -> Bool {
+  match demand {
+    :crowd => walk.pyramid.places.size >= fewest_to_please
+    :punctual => walk.is_in_time()
+    :pose => pose_asked(walk) is some(pose) and pose.shape == shape_of(walk.pyramid)
+  }
+}
+
+pub fn has_pleased(walk: Walk) -> Bool {
+  spec aboard = walk.pyramid.places.size
+  claim result
+    == (walk.caller is some(caller)
+      and walk.has_arrived
+      and aboard >= 7
+      and walk.elapsed_ms < (caller.patience_seconds() + 1) * 1000
+      and shape_of(walk.pyramid) == caller.asks_for(aboard).shape)
+
+  walk.has_arrived and Demand.all.all(demand => meets(walk, demand))
+}
+
+// A caller rings only once all those before have been pleased, so there's no count to keep.
+pub fn pleased_so_far(walk: Walk) -> Int {
+  caller = walk.caller else return 0
+  if has_pleased(walk) { caller.number } else { caller.number - 1 }
+}
+
+pub fn first_walk(day: DayNumber) -> Walk {
+  claim result.caller is some(caller) and caller.day == day and caller.number == 1
+  claim pleased_so_far(result) == 0
+  claim result.pyramid.places.size == 10 and result.pyramid.height() == 4
+
+  Walk.to_caller(Caller.first(day), Acrobat.all)
+}
+
+// The walk to the next caller, if this one was pleased.
+pub fn next_walk(walk: Walk) -> Walk? {
+  claim (result is not none) == has_pleased(walk)
+  claim if result is some(next) and walk.caller is some(caller) {
+    next.caller is some(following)
+      and following.day == caller.day
+      and following.number == caller.number + 1
+      and pleased_so_far(next) == pleased_so_far(walk)
+      and next.elapsed_ms == 0
+      and next.falls.is_empty()
+  }
+
+  // Just those who fell sit out, so anyone who sat out rejoins.
+  claim if result is some(next) {
+    every one: Acrobat { next.sitting_out.has(one) == walk.has_fallen(one) }
+  }
+
+  // No troupe sets off too small to please.
+  claim if result is some(next) { next.pyramid.places.size >= 7 and next.pyramid.height() == 4 }
+
+  if not has_pleased(walk) { return none }
+  Walk.to_caller((try walk.caller).next(), Acrobat.all.filter(one => not walk.has_fallen(one)))
+}
+
+spec fn after_tap(before: Walk, move: Move) -> Walk {
+  var walk = before
+  _ = walk.perform(move)
+  walk
+}
+
+spec fn after_step(before: Walk, controls: Controls, step: Step) -> Walk {
+  var walk = before
+  _ = walk.advance(controls, step)
+  walk
+}
+
+// The count goes up by one in the step that opens the door to a pleased caller, and that's all that
+// any tap or step does to it.
+pub proof fn counts_each_once(before: Walk, move: Move, controls: Controls, step: Step) {
+  spec after = after_step(before, controls, step)
+  claim pleased_so_far(after_tap(before, move)) == pleased_so_far(before)
+  claim pleased_so_far(after)
+    == pleased_so_far(before) + if has_pleased(after) and not before.has_arrived { 1 } else { 0 }
+}
