@@ -90,7 +90,7 @@ view Interval() {
   >
     <h2>"Hold it right there"</h2>
     <button class="primary" autofocus on.click={game.resume()}>"Carry on"</button>
-    <button on.click={game.start(game.walk.visitor)}>"Start over"</button>
+    <button on.click={game.start_over()}>"Start over"</button>
     <button on.click={game.go_upstairs()}>"Back upstairs"</button>
   </dialog.Dialog>
 }

@@ -1,6 +1,8 @@
 // The game's state, and the loop that moves it on.
 import storage
 import ./input { Button, Finger, Held, move_for }
+import ./rules/caller { DayNumber }
+import ./rules/day { first_walk }
 import ./rules/records { Records }
 import ./rules/strain { Step, longest_step_ms }
 import ./rules/visitors { Visitor }
@@ -55,12 +57,20 @@ pub fn pause() {
 
 pub fn resume() { @phase = :walking }
 
-pub fn start(visitor: Visitor) {
-  @walk = Walk(visitor)
+fn set_off(take fresh: Walk) {
+  @walk = fresh
   @latest_remark = (words.opening, 0)
   release_all()
   @phase = :walking
   sound.play(:rang)
+}
+
+pub fn start(visitor: Visitor) { set_off(Walk(visitor)) }
+
+pub fn start_day(day: DayNumber) { set_off(first_walk(day)) }
+
+pub fn start_over() {
+  if @walk.caller is some(caller) { start_day(caller.day) } else { start(@walk.visitor) }
 }
 
 pub fn go_upstairs() {
@@ -69,9 +79,10 @@ pub fn go_upstairs() {
 }
 
 fn answer_the_door() {
+  @phase = :answered
+  if @walk.caller is not none { return }
   (score, visitor) = (@walk.score(), @walk.visitor)
   @is_new_best = @records.is_beaten_by(score, visitor)
-  @phase = :answered
   @saved.change(it => it.enter(score, visitor))
 }
 

@@ -1,6 +1,11 @@
 // What the page tests share: a player's hands and eyes.
 import test_tabs { BrowserTab, becomes_true, css, open_tab, wait }
 import ./rules/acrobats { Acrobat }
+import ./rules/caller { DayNumber }
+import ./rules/day { first_walk }
+import ./rules/expert { Expert }
+import ./rules/gait { Controls }
+import ./rules/walk { Move }
 
 // Opens the page, and sets off to answer a visitor. The sound is off, since the simulated browser
 // has none, and is much quicker than Chromium.
@@ -9,6 +14,47 @@ pub fn set_off(visitor: Str = "The postie") -> BrowserTab {
   tab.store(:local, "muted", "true")
   tab.click(visitor)
   tab
+}
+
+// Begins a busy day at 20 frames a second, and returns an expert who is at the same point.
+pub fn begin_day(tab: BrowserTab, day: DayNumber) -> Expert {
+  tab.store(:local, "muted", "true")
+  tab.set_frame_rate(20)
+  tab.type("Day", "{day}")
+  tab.click("Begin the day")
+  Expert { walk: first_walk(day) }
+}
+
+table key_to(move: Move) -> Str {
+  :crouch       => "s"
+  :stop         => "w"
+  :lean(:left)  => "a"
+  :lean(:right) => "d"
+}
+
+fn arrows(controls: Controls) -> List<Text> {
+  [["down", "", "up"][controls.stride + 1], ["left", "", "right"][controls.steer + 1]]
+    .filter(key => key != "")
+    .map(key => "{key}")
+}
+
+// Does on the keyboard what the expert has done since the last time.
+pub fn follow(tab: BrowserTab, edit expert: Expert) {
+  var down = List<Text>()
+  for input in replace(edit expert.inputs, []) {
+    match input {
+      :tap(move) => tab.press(key_to(move))
+      :frame(controls) => {
+        keys = arrows(controls)
+        for key in down.filter(key => not keys.has(key)) { tab.key_up(key) }
+        for key in keys.filter(key => not down.has(key)) { tab.key_down(key) }
+        down = keys
+        wait(50ms)
+      }
+    }
+  }
+
+  for key in down { tab.key_up(key) }
 }
 
 // Where an acrobat is drawn within the pyramid.

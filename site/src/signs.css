@@ -9,6 +9,11 @@ p, h2 { margin: 0; }
 h2 { font-size: 1.35rem; line-height: 1.2; }
 .hint { min-height: 2lh; margin-top: 0.25rem; line-height: 1.3; }
 
+.wish, .present, .sitting-out { line-height: 1.3; }
+.wish strong { color: var(--red); }
+.present { font-weight: 700; }
+.sitting-out { font-size: 0.85em; }
+
 .room-sign { grid-area: room; }
 .troupe-sign { grid-area: troupe; display: grid; gap: 0.4rem; }
 
@@ -16,7 +21,8 @@ h2 { font-size: 1.35rem; line-height: 1.2; }
 .figures strong { font: 700 1.2rem var(--font-heading); }
 .roster, progress { display: block; width: 100%; }
 .roster { max-height: 2rem; }
-.gone { opacity: 0.3; }
+.gone, .resting { opacity: 0.3; }
+.resting { filter: grayscale(1); }
 .late strong { color: var(--red); }
 
 .commentary {

@@ -2,7 +2,9 @@
 // waited.
 import ./art/figure { Head }
 import ./rules/acrobats { Acrobat }
+import ./rules/day { pose_asked }
 import ./rules/leeway { Leeway }
+import ./rules/verdict { shape_of }
 import ./rules/walk { Walk }
 import ./words
 
@@ -22,7 +24,13 @@ pub view RoomSign(walk: Walk) {
       }
     </p>
     <h2>{walk.room().title}</h2>
+    if walk.caller is some(caller) and pose_asked(walk) is some(pose) {
+      <p class="wish">"Caller {caller.number} wants " <strong>{words.the(pose.shape)}</strong></p>
+    }
     <p class="hint">{words.advice(walk, @leeway)}</p>
+    if walk.caller is not none and @room == :hall {
+      <p class="present">"Now: {words.the(shape_of(@pyramid))}"</p>
+    }
   </section>
 }
 
@@ -35,7 +43,10 @@ pub view TroupeSign(walk: Walk) {
       <p class="figures aboard">
         <strong>"{@aboard.size} aboard"</strong>" "<span>"{@aboard.sum(one => one.kilos)} kg"</span>
       </p>
-      <Roster aboard={@aboard}/>
+      <Roster aboard={@aboard} sitting_out={walk.sitting_out}/>
+      if not walk.sitting_out.is_empty() {
+        <p class="sitting-out">{words.sitting_out(walk.sitting_out)}</p>
+      }
     </div>
     <div class.late={not walk.is_in_time()}>
       <p class="figures" role="timer">
@@ -51,15 +62,17 @@ pub view TroupeSign(walk: Walk) {
   </section>
 }
 
-view Roster(aboard: [Acrobat]) {
+view Roster(aboard: [Acrobat], sitting_out: [Acrobat]) {
   <svg class="roster" viewBox="-17 -101 340 39" aria-hidden="true">
     for i, acrobat in Acrobat.all key i {
+      has_fallen = not aboard.has(acrobat) and not sitting_out.has(acrobat)
       <g
         class="costume-{acrobat.name}"
-        class.gone={not aboard.has(acrobat)}
+        class.gone={has_fallen}
+        class.resting={sitting_out.has(acrobat)}
         transform="translate({i * 34} 0)"
       >
-        <Head acrobat={acrobat} mood={if aboard.has(acrobat) { :proud } else { :dazed }}/>
+        <Head acrobat={acrobat} mood={if has_fallen { :dazed } else { :proud }}/>
       </g>
     }
   </svg>

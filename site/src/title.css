@@ -29,6 +29,13 @@ h2 { margin: 0; font-size: 1.3rem; }
 .won { color: var(--ink); }
 .won :global(svg) { fill: var(--gold); }
 
+.busy-day { display: grid; gap: 0.4rem; max-width: none; margin: 0; padding-top: 0.7rem; border-top: 1px solid var(--ink); }
+.busy-day small { display: block; color: #6f5d63; }
+.choices { display: flex; justify-content: center; align-items: center; gap: 0.6rem; }
+.choices label { display: flex; align-items: center; gap: 0.5rem; font: 700 1.05rem var(--font-heading); }
+.choices input { width: 5rem; height: 2.6rem; border: 2px solid var(--ink); border-radius: 0.6rem; background: white; font: inherit; text-align: center; }
+#refusal { color: var(--red); font-weight: 700; }
+
 .chime {
   fill: var(--gold);
   stroke: var(--ink);
@@ -41,7 +48,14 @@ h2 { margin: 0; font-size: 1.3rem; }
 
 @media (prefers-reduced-motion: no-preference) {
   .wobble { animation: wobble 1.7s ease-in-out infinite alternate; }
-  .chime { animation: ring 3.4s ease-out infinite; }
+  .busy-day { display: grid; gap: 0.4rem; max-width: none; margin: 0; padding-top: 0.7rem; border-top: 1px solid var(--ink); }
+.busy-day small { display: block; color: #6f5d63; }
+.choices { display: flex; justify-content: center; align-items: center; gap: 0.6rem; }
+.choices label { display: flex; align-items: center; gap: 0.5rem; font: 700 1.05rem var(--font-heading); }
+.choices input { width: 5rem; height: 2.6rem; border: 2px solid var(--ink); border-radius: 0.6rem; background: white; font: inherit; text-align: center; }
+#refusal { color: var(--red); font-weight: 700; }
+
+.chime { animation: ring 3.4s ease-out infinite; }
   .dong { animation-delay: 0.45s; }
 }
 

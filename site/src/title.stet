@@ -4,6 +4,7 @@ import ./art/callers { Caller }
 import ./art/troupe { Troupe }
 import ./game
 import ./rules/bodies { Stance }
+import ./rules/caller { last_day, read_day }
 import ./rules/visitors { Visitor }
 import ./stage { Stage }
 import ./words
@@ -27,6 +28,7 @@ pub view Title() {
         <h2 id="who">"Who’s ringing?"</h2>
         for visitor in Visitor.all { <Ticket visitor={visitor}/> }
       </div>
+      <BusyDay/>
     </section>
     <Stage walk={game.walk}><Rehearsal/></Stage>
   </div>
@@ -62,6 +64,42 @@ view Ticket(visitor: Visitor) {
       }
     </span>
   </button>
+}
+
+view BusyDay() {
+  var typed = "{1 + Random.below(last_day)}"
+  var is_refused = false
+
+  fn begin() {
+    if read_day(@typed) is some(day) { return game.start_day(day) }
+    @is_refused = true
+    Window.focus("day")
+  }
+
+  <form class="busy-day" aria-labelledby="busy-day" on.submit={begin()}>
+    <div>
+      <h2 id="busy-day">"A busy day"</h2>
+      <small>"Callers come until one is disappointed."</small>
+    </div>
+    <div class="choices">
+      <label>
+        "Day"
+        <input
+          id="day"
+          inputmode="numeric"
+          autocomplete="off"
+          aria-invalid={@is_refused}
+          aria-describedby="refusal"
+          value={edit @typed}
+          on.input={@is_refused = false}
+        />
+      </label>
+      <button class="primary">"Begin the day"</button>
+    </div>
+    <p id="refusal" role="alert">
+      if @is_refused { "A day is a whole number from 1 to {last_day}." }
+    </p>
+  </form>
 }
 
 view Rehearsal() {

@@ -1,5 +1,6 @@
 // How the game puts things into words.
 import ./rules/acrobats { Acrobat }
+import ./rules/day { pose_asked }
 import ./rules/house { Room }
 import ./rules/leeway { Leeway }
 import ./rules/news { stories }
@@ -20,6 +21,11 @@ pub fn names(acrobats: [Acrobat]) -> Text {
 }
 
 expect names([:pip]) == "Pip" and names([:olga, :kofi, :pip]) == "Olga, Kofi and Pip"
+
+// A shape's title, for the middle of a sentence.
+pub fn the(shape: Shape) -> Text { shape.title.replace("The ", "the ") }
+
+pub fn sitting_out(acrobats: [Acrobat]) -> Text { "Sitting out: {names(acrobats)}." }
 
 fn calls(visitor: Visitor) -> List<Text> {
   match visitor {
@@ -73,6 +79,10 @@ pub fn news(walk: Walk) -> List<Text> {
 
 // What to do in this room, when steering won't help.
 fn hint(walk: Walk) -> Str {
+  if pose_asked(walk) is some(pose) {
+    return if walk.room() == :hall { pose.recipe } else { "Find a shape that fits." }
+  }
+
   if walk.room() == :music_room and walk.pyramid.places.size < 10 {
     return "Keep the bottom row left of the piano."
   }
