@@ -1,6 +1,8 @@
 // A busy day, played through the page.
 import test_tabs { BrowserTab, css, open_tab, role, wait }
-import ./player { begin_day, follow, hold, stop_short }
+import ./player { begin_day, follow, go_on, hold, marked, scales, stop_short }
+import ./rules/caller { Caller }
+import ./rules/expert { Expert }
 
 with test_tabs
 
@@ -72,4 +74,142 @@ test "a wish for the Great Pyramid becomes the Haystack once someone has fallen"
   expect text(tab, ".wish") == "Caller 1 wants the Great Pyramid"
   hold(tab, "up", 3200ms)
   expect tab.is_visible("Tiny didn’t fit.") and text(tab, ".wish") == "Caller 1 wants the Haystack"
+}
+
+fn choices(tab: BrowserTab) -> List<Text> { tab.texts(css(".choices button")) }
+
+fn missed(tab: BrowserTab) -> List<Text> { tab.texts(css(".demands li:not(.earned)")) }
+
+// Opens the door to the tower day's first caller, in four rows with these leans, at this time.
+fn answer(tab: BrowserTab, leans: Str, at_ms: Int) {
+  var expert = begin_day(tab, tower_day)
+  expert.reach(:hall)
+  expert.line_up(4, leans, 0.0)
+  expert.wait_until(30_000)
+  var rehearsed = copy expert
+  rehearsed.walk_on()
+  expert.wait_until(at_ms - (rehearsed.walk.elapsed_ms - expert.walk.elapsed_ms))
+  expert.walk_on()
+  follow(tab, edit expert)
+}
+
+test "a caller is pleased while the clock still shows the limit" {
+  set_time_limit(120s)
+  tab = open_tab("/")
+  answer(tab, "dd", 60_900)
+  expect text(tab, ".tally") == "10 of 10 aboard, in 1:00" and tab.count(css(".stars")) == 0
+  expect tab.texts(css(".demands li"))
+    == ["Met: Seven or more aboard", "Met: Answered in time", "Met: Posed as the Leaning Tower"]
+  expect text(tab, ".outcome") == "The postie is pleased. Day 8: 1 pleased so far."
+  expect choices(tab) == ["Next caller", "Back upstairs"]
+}
+
+test "a second late, or in the wrong pose, the day ends with none pleased" {
+  set_time_limit(120s)
+  (leans, at_ms, miss, greeting) = each(
+    ("dd", 61_100, "Missed: Answered in time", "I’d already filled in the card."),
+    ("d", 35_000, "Missed: Posed as the Leaning Tower", "I asked for the Leaning Tower."),
+  )
+  tab = open_tab("/")
+  answer(tab, leans, at_ms)
+  expect missed(tab) == [miss] and tab.has_text(css("blockquote"), greeting)
+  expect text(tab, ".outcome")
+    == "The postie is disappointed, and the day is over. Day 8: 0 pleased so far."
+  expect choices(tab) == ["Same day again", "Another day", "Back upstairs"]
+}
+
+test "once a day is over, it can be played again, or another drawn" {
+  set_time_limit(120s)
+  tab = open_tab("/")
+  _ = begin_day(tab, 7)
+  for (choice, is_same) in [("Same day again", true), ("Another day", false)] {
+    hold(tab, "up", 17s)
+    tab.click(choice)
+    expect tab.texts(css(".figures")) == ["10 aboard 690 kg", "0:00 of 1:00"]
+    expect tab.has_text(css(".wish"), "Caller 1 wants") and text(tab, ".sitting-out") == ""
+    if is_same { expect text(tab, ".wish") == "Caller 1 wants the Chimney" }
+  }
+
+  hold(tab, "up", 17s)
+  expect tab.has_text(css(".outcome"), "0 pleased") and not tab.has_text(css(".outcome"), "Day 7:")
+}
+
+// Loses Tiny at the first doorway, pleases the postie with the other nine, and goes on.
+fn second_call(tab: BrowserTab) -> Expert {
+  var expert = begin_day(tab, pyramid_day)
+  expert.walk_on()
+  expert.answer_in(:haystack)
+  follow(tab, edit expert)
+  expect text(tab, ".lost") == "Left behind: Tiny in the rehearsal room."
+  expect tab.texts(css(".demands li"))[2] == "Met: Posed as the Haystack"
+  go_on(tab, edit expert)
+  expert
+}
+
+test "whoever fell sits out the next call, and then rejoins" {
+  set_time_limit(120s)
+  tab = open_tab("/")
+  var expert = second_call(tab)
+  expect tab.texts(css(".figures")) == ["9 aboard 603 kg", "0:00 of 1:06"]
+  expect scales(tab) == [126, 230, 175, 72] and text(tab, ".sitting-out") == "Sitting out: Tiny."
+  expect text(tab, ".news") == "" and marked(tab, "fallen").is_empty()
+  expect tab.count(css(".resting.costume-tiny")) == 1 and tab.count(css(".gone")) == 0
+
+  // This is the caller who comes second whether or not anyone has fallen.
+  caller = Caller.first(pyramid_day).next()
+  for room in caller.route {
+    expect text(tab, ".room-sign h2") == room.title
+    expect text(tab, ".wish") == "Caller 2 wants the Landslide"
+    if room == :hall { expert.please() } else { expert.take_room() }
+    follow(tab, edit expert)
+  }
+
+  expect text(tab, ".outcome") == "Mrs. Pruitt is pleased. Day 24: 2 pleased so far."
+  expect tab.count(css(".lost")) == 0 and text(tab, ".sitting-out") == "Sitting out: Tiny."
+  go_on(tab, edit expert)
+  expect tab.texts(css(".figures")) == ["10 aboard 690 kg", "0:00 of 1:10"]
+  expect tab.count(css(".sitting-out")) == 0
+}
+
+test "seven can please, and the two who fell then sit out in place of the one who did" {
+  set_time_limit(120s)
+  tab = open_tab("/")
+  var expert = second_call(tab)
+  expert.line_up(5, "", 20.0)
+  expert.walk_on()
+  expert.please()
+  follow(tab, edit expert)
+  expect text(tab, ".lost") == "Left behind: Remy and Pip in the rehearsal room."
+  expect tab.has_text(css(".tally"), "7 of 10 aboard") and missed(tab).is_empty()
+  go_on(tab, edit expert)
+  expect tab.texts(css(".figures")) == ["8 aboard 605 kg", "0:00 of 1:10"]
+  expect text(tab, ".sitting-out") == "Sitting out: Remy and Pip."
+  expect tab.count(css("[data-acrobat=tiny]")) == 1
+}
+
+test "six go on to the door, and the day ends there" {
+  set_time_limit(120s)
+  tab = open_tab("/")
+  var expert = second_call(tab)
+  expert.line_up(5, "a", 20.0)
+  expert.walk_on()
+  expert.please()
+  follow(tab, edit expert)
+  expect text(tab, ".lost") == "Left behind: Lola, Remy and Pip in the rehearsal room."
+  expect missed(tab) == ["Missed: Seven or more aboard"]
+  expect text(tab, ".outcome")
+    == "Mrs. Pruitt is disappointed, and the day is over. Day 24: 1 pleased so far."
+  expect choices(tab) == ["Same day again", "Another day", "Back upstairs"]
+}
+
+test "starting over goes back to the day's first caller, with everyone" {
+  set_time_limit(120s)
+  tab = open_tab("/")
+  _ = second_call(tab)
+  tab.click("Pause")
+  tab.click("Start over")
+  expect tab.texts(css(".figures")) == ["10 aboard 690 kg", "0:00 of 1:00"]
+  expect text(tab, ".wish") == "Caller 1 wants the Great Pyramid"
+  hold(tab, "up", 17s)
+  expect tab.has_text(css(".outcome"), "Day 24: 0 pleased so far.")
 }

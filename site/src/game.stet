@@ -1,8 +1,8 @@
 // The game's state, and the loop that moves it on.
 import storage
 import ./input { Button, Finger, Held, move_for }
-import ./rules/caller { DayNumber }
-import ./rules/day { first_walk }
+import ./rules/caller { DayNumber, last_day, other_day }
+import ./rules/day { first_walk, next_walk }
 import ./rules/records { Records }
 import ./rules/strain { Step, longest_step_ms }
 import ./rules/visitors { Visitor }
@@ -69,6 +69,14 @@ pub fn start(visitor: Visitor) { set_off(Walk(visitor)) }
 
 pub fn start_day(day: DayNumber) { set_off(first_walk(day)) }
 
+pub fn start_another_day(day: DayNumber) {
+  start_day(other_day(day, 1 + Random.below(last_day - 1)))
+}
+
+pub fn start_next_call() {
+  if next_walk(@walk) is some(next) { set_off(next) }
+}
+
 pub fn start_over() {
   if @walk.caller is some(caller) { start_day(caller.day) } else { start(@walk.visitor) }
 }
@@ -80,6 +88,7 @@ pub fn go_upstairs() {
 
 fn answer_the_door() {
   @phase = :answered
+  @is_new_best = false
   if @walk.caller is not none { return }
   (score, visitor) = (@walk.score(), @walk.visitor)
   @is_new_best = @records.is_beaten_by(score, visitor)

@@ -2,7 +2,7 @@
 import test_tabs { BrowserTab, becomes_true, css, open_tab, wait }
 import ./rules/acrobats { Acrobat }
 import ./rules/caller { DayNumber }
-import ./rules/day { first_walk }
+import ./rules/day { first_walk, next_walk }
 import ./rules/expert { Expert }
 import ./rules/gait { Controls }
 import ./rules/walk { Move }
@@ -23,6 +23,11 @@ pub fn begin_day(tab: BrowserTab, day: DayNumber) -> Expert {
   tab.type("Day", "{day}")
   tab.click("Begin the day")
   Expert { walk: first_walk(day) }
+}
+
+pub fn go_on(tab: BrowserTab, edit expert: Expert) {
+  tab.click("Next caller")
+  expert.walk = next_walk(expert.walk) else panic("the expert's caller wasn't pleased")
 }
 
 table key_to(move: Move) -> Str {

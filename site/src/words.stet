@@ -1,10 +1,11 @@
 // How the game puts things into words.
 import ./rules/acrobats { Acrobat }
-import ./rules/day { pose_asked }
+import ./rules/caller { Pose }
+import ./rules/day { Demand, meets, pose_asked }
 import ./rules/house { Room }
 import ./rules/leeway { Leeway }
 import ./rules/news { stories }
-import ./rules/verdict { Score, Shape }
+import ./rules/verdict { Score, Shape, Star }
 import ./rules/visitors { Visitor }
 import ./rules/walk { Event, Fall, Walk, ring_interval_ms }
 
@@ -112,6 +113,25 @@ pub fn greeting(visitor: Visitor, score: Score) -> Text {
   is_whole = score.earns(:everyone, visitor)
   is_late = not score.earns(:punctual, visitor)
   first_words(visitor, is_whole, is_late)
+}
+
+// A caller on a busy day speaks of the first thing that's amiss, and doesn't mind a few absences.
+pub fn greeting_for(walk: Walk) -> Text {
+  pose = pose_asked(walk) else return greeting(walk.visitor, walk.score())
+  (is_enough, is_late) = (meets(walk, :crowd), not meets(walk, :punctual))
+  if is_enough and not is_late and not meets(walk, :pose) {
+    return "I asked for {the(pose.shape)}."
+  }
+
+  first_words(walk.visitor, is_enough, is_late)
+}
+
+pub fn demand(demand: Demand, pose: Pose) -> Text {
+  match demand {
+    :crowd => Star.crowd.title
+    :punctual => Star.punctual.title
+    :pose => "Posed as {the(pose.shape)}"
+  }
 }
 
 table first_words(visitor: Visitor, is_whole: Bool, is_late: Bool) -> Str {

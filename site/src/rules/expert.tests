@@ -52,7 +52,8 @@ pub fn Expert.tap(edit self, move: Move) {
 }
 
 fn Expert.head_for(edit self, x: F64) {
-  gap = x - @walk.gait.stance.x
+  // A fall can leave the bottom row to one side of the point that's steered.
+  gap = x - @walk.gait.stance.x - F64(@walk.pyramid.floor_middle() - @walk.pyramid.middle())
   @frame(Controls { stride: 1, steer: if gap > 6.0 { 1 } else if gap < -6.0 { -1 } else { 0 } })
 }
 
