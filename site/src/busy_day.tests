@@ -1,6 +1,6 @@
 // A busy day, played through the page.
 import test_tabs { BrowserTab, css, open_tab, role, wait }
-import ./player { begin_day, follow, go_on, hold, marked, scales, stop_short }
+import ./player { begin_day, follow, go_on, hold, marked, scales, set_off, stop_short }
 import ./rules/caller { Caller }
 import ./rules/expert { Expert }
 
@@ -212,4 +212,84 @@ test "starting over goes back to the day's first caller, with everyone" {
   expect text(tab, ".wish") == "Caller 1 wants the Great Pyramid"
   hold(tab, "up", 17s)
   expect tab.has_text(css(".outcome"), "Day 24: 0 pleased so far.")
+  tab.click("Back upstairs")
+  expect text(tab, ".day-record") == "Record: 1 pleased on day 24"
+}
+
+fn please(tab: BrowserTab, edit expert: Expert, callers: Int) {
+  for _ in 0..callers {
+    expert.please()
+    follow(tab, edit expert)
+    go_on(tab, edit expert)
+  }
+}
+
+test "the record is saved as each is pleased, a tie keeps the older, and the visitors' are left alone" {
+  set_time_limit(120s)
+  visitors = `{"postie":{"aboard":8,"ms":50500}}`
+  (tab, onlooker) = (open_tab("/"), open_tab("/"))
+  tab.store(:local, "records", visitors)
+  var expert = begin_day(tab, 7)
+  please(tab, edit expert, 2)
+  tab.reload()
+  expect text(tab, ".day-record") == "Record: 2 pleased on day 7"
+
+  expert = begin_day(tab, 8)
+  please(tab, edit expert, 2)
+  expect text(onlooker, ".day-record") == "Record: 2 pleased on day 7"
+  please(tab, edit expert, 1)
+  tab.reload()
+  expect text(tab, ".day-record") == "Record: 3 pleased on day 8"
+  expect tab.texts(css(".record")) == ["Best: 8 aboard in 0:50", "7 doorways", "9 doorways"]
+  expect tab.stored(:local, "records") == visitors
+}
+
+test "of two tabs that please a caller a frame apart, the first keeps the record" {
+  set_time_limit(120s)
+  tabs = [open_tab("/"), open_tab("/")]
+  for i, tab in tabs {
+    var expert = begin_day(tab, 7 + i)
+    expert.please()
+
+    // They stop a few steps short of the door.
+    expert.inputs.truncate(expert.inputs.size - 6)
+    follow(tab, edit expert)
+  }
+
+  wait(1s)
+  for tab in tabs {
+    expect tab.is_visible("The front hall")
+    tab.key_down("up")
+    wait(50ms)
+  }
+
+  wait(1s)
+  for i, tab in tabs {
+    expect tab.has_text(css(".outcome"), "Day {7 + i}: 1 pleased so far.")
+    tab.click("Back upstairs")
+    expect text(tab, ".day-record") == "Record: 1 pleased on day 7"
+  }
+}
+
+test "neither an ordinary walk nor a day with none pleased sets the day's record" {
+  set_time_limit(120s)
+  tab = set_off()
+  tab.set_frame_rate(20)
+  hold(tab, "up", 20s)
+  expect tab.is_visible("Your best yet")
+  tab.click("Back upstairs")
+  _ = begin_day(tab, 7)
+  hold(tab, "up", 17s)
+  expect tab.is_visible("Same day again") and not tab.is_visible("Your best yet")
+  tab.click("Back upstairs")
+  expect tab.count(css(".day-record")) == 0
+  expect tab.texts(css(".record")) == ["Best: 3 aboard in 0:19", "7 doorways", "9 doorways"]
+}
+
+test "a day's record that has been tampered with is ignored" {
+  tab = open_tab("/")
+  saved = each(`{"best":{"day":0,"pleased":3}}`, `{"best":{"day":7,"pleased":-3}}`, "nonsense")
+  tab.store(:local, "busiest_day", saved)
+  tab.reload()
+  expect tab.is_visible("A busy day") and tab.count(css(".day-record")) == 0
 }

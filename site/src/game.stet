@@ -2,8 +2,8 @@
 import storage
 import ./input { Button, Finger, Held, move_for }
 import ./rules/caller { DayNumber, last_day, other_day }
-import ./rules/day { first_walk, next_walk }
-import ./rules/records { Records }
+import ./rules/day { first_walk, has_pleased, next_walk, pleased_so_far }
+import ./rules/records { DayRecord, Records }
 import ./rules/strain { Step, longest_step_ms }
 import ./rules/visitors { Visitor }
 import ./rules/walk { Event, Walk }
@@ -21,6 +21,9 @@ pub var held = Held {}
 live saved = storage.slot("records", Records {})
 pub live records = @saved.value
 pub var is_new_best = false
+
+live saved_day = storage.slot("busiest_day", DayRecord {})
+pub live busiest_day = @saved_day.value.best
 
 // The last thing that was worth saying, and when it was said on the walk's clock.
 var latest_remark: (Text, Int)? = none
@@ -88,8 +91,16 @@ pub fn go_upstairs() {
 
 fn answer_the_door() {
   @phase = :answered
+  if @walk.caller is some(caller) { keep_day_record(caller.day) } else { keep_best_walk() }
+}
+
+fn keep_day_record(day: DayNumber) {
   @is_new_best = false
-  if @walk.caller is not none { return }
+  pleased = pleased_so_far(@walk)
+  if has_pleased(@walk) { @saved_day.change(it => it.enter(day, pleased)) }
+}
+
+fn keep_best_walk() {
   (score, visitor) = (@walk.score(), @walk.visitor)
   @is_new_best = @records.is_beaten_by(score, visitor)
   @saved.change(it => it.enter(score, visitor))

@@ -31,6 +31,7 @@ h2 { margin: 0; font-size: 1.3rem; }
 
 .busy-day { display: grid; gap: 0.4rem; max-width: none; margin: 0; padding-top: 0.7rem; border-top: 1px solid var(--ink); }
 .busy-day small { display: block; color: #6f5d63; }
+.day-record { font-weight: 700; }
 .choices { display: flex; justify-content: center; align-items: center; gap: 0.6rem; }
 .choices label { display: flex; align-items: center; gap: 0.5rem; font: 700 1.05rem var(--font-heading); }
 .choices input { width: 5rem; height: 2.6rem; border: 2px solid var(--ink); border-radius: 0.6rem; background: white; font: inherit; text-align: center; }
@@ -50,6 +51,7 @@ h2 { margin: 0; font-size: 1.3rem; }
   .wobble { animation: wobble 1.7s ease-in-out infinite alternate; }
   .busy-day { display: grid; gap: 0.4rem; max-width: none; margin: 0; padding-top: 0.7rem; border-top: 1px solid var(--ink); }
 .busy-day small { display: block; color: #6f5d63; }
+.day-record { font-weight: 700; }
 .choices { display: flex; justify-content: center; align-items: center; gap: 0.6rem; }
 .choices label { display: flex; align-items: center; gap: 0.5rem; font: 700 1.05rem var(--font-heading); }
 .choices input { width: 5rem; height: 2.6rem; border: 2px solid var(--ink); border-radius: 0.6rem; background: white; font: inherit; text-align: center; }

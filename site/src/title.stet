@@ -80,6 +80,9 @@ view BusyDay() {
     <div>
       <h2 id="busy-day">"A busy day"</h2>
       <small>"Callers come until one is disappointed."</small>
+      if game.busiest_day is some(best) {
+        <p class="day-record">"Record: {best.pleased} pleased on day {best.day}"</p>
+      }
     </div>
     <div class="choices">
       <label>

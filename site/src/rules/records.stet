@@ -1,5 +1,6 @@
-// The player's best answer to each visitor.
+// The player's best answer to each visitor, and their busiest day.
 import json { Json }
+import ./caller { DayNumber }
 import ./verdict { Score }
 import ./visitors { Visitor }
 
@@ -42,6 +43,23 @@ pub fn Records.enter(edit self, score: Score, visitor: Visitor) {
     :neighbor => @neighbor = score
     :impresario => @impresario = score
   }
+}
+
+pub data Tally { day: DayNumber, pleased: Int } where pleased >= 1
+Tally is Json
+
+pub data DayRecord { best: Tally? = none }
+DayRecord is Json
+
+pub fn DayRecord.pleased(self) -> Int { @best?.pleased else 0 }
+
+pub fn DayRecord.enter(edit self, day: DayNumber, pleased: Int) {
+  claim @pleased() == max(old @pleased(), pleased)
+
+  // It names this day only if it did better, so a tie keeps the older.
+  claim if pleased > old @pleased() { @best?.day == day } else { identical(self, old self) }
+
+  if pleased > @pleased() { @best = Tally { day, pleased } }
 }
 
 test "a record falls to more stars, then to more aboard, and then to less time" {
