@@ -50,6 +50,16 @@ main { height: 100dvh; overflow: hidden; background: var(--ink); color: var(--in
   overflow: visible;
 }
 
+/* A busy day's signs reach down as far as the top rows, so the stage keeps wholly between them. */
+@media (not (max-aspect-ratio: 5 / 4)) {
+  .walking.busy > .scene {
+    --margin: calc(var(--side) + min(1.1rem, 2vh) + 2px);
+
+    inset: 0 var(--margin);
+    width: calc(100% - 2 * var(--margin));
+  }
+}
+
 .tools { grid-area: tools; display: flex; justify-content: end; gap: 0.5rem; }
 .tools button { border: 2px solid var(--ink); background: var(--paper); color: var(--ink); }
 

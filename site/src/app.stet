@@ -55,7 +55,7 @@ view Page() {
 }
 
 view Walking() {
-  <div class="walking">
+  <div class="walking" class.busy={game.walk.caller is not none}>
     <Stage walk={game.walk} has_scales={true}><Performers walk={game.walk}/></Stage>
     <RoomSign walk={game.walk}/>
     <TroupeSign walk={game.walk}/>

@@ -1,6 +1,6 @@
 // A busy day, played through the page.
-import test_tabs { BrowserTab, css, open_tab, role, wait }
-import ./player { begin_day, follow, go_on, hold, marked, scales, set_off, stop_short }
+import test_tabs { BrowserTab, css, open_blank_tab, open_tab, role, wait }
+import ./player { begin_day, follow, go_on, hold, marked, scales, set_off, stop_short, tap_keys }
 import ./rules/caller { Caller }
 import ./rules/expert { Expert }
 
@@ -40,6 +40,26 @@ test "anything but a day's number is refused, and the page says why" {
   tab.press("enter")
   tab.press("s")
   expect tab.is_visible("Doorway 1 of 4") and tab.count(css(".scale")) == 5
+}
+
+test "a day can be begun by touch on a small phone, where a refusal is in sight" {
+  set_time_limit(120s)
+  tab = open_blank_tab()
+  tab.add_touch_screen()
+  tab.resize(320, 568)
+  tab.visit("/")
+  tab.type("Day", "0")
+  tab.tap("Begin the day")
+  expect not tab.overflows_horizontally(css(".poster"))
+  poster = tab.bounding_box(css(".poster"))
+  for box in tab.bounding_boxes(css("#refusal, #day")) {
+    expect box.y > poster.y and box.y + box.height < poster.y + poster.height
+  }
+
+  tab.type("Day", "7")
+  tab.tap("Begin the day")
+  tab.tap("Crouch")
+  expect text(tab, ".wish") == "Caller 1 wants the Chimney" and tab.count(css(".scale")) == 5
 }
 
 test "the sign still says how to steer, but not which shape fits" {
@@ -102,6 +122,8 @@ test "a caller is pleased while the clock still shows the limit" {
     == ["Met: Seven or more aboard", "Met: Answered in time", "Met: Posed as the Leaning Tower"]
   expect text(tab, ".outcome") == "The postie is pleased. Day 8: 1 pleased so far."
   expect choices(tab) == ["Next caller", "Back upstairs"]
+  tap_keys(tab, "tab enter s")
+  expect text(tab, ".wish") == "Caller 2 wants the Landslide" and tab.count(css(".scale")) == 5
 }
 
 test "a second late, or in the wrong pose, the day ends with none pleased" {

@@ -45,8 +45,9 @@ fn arrows(controls: Controls) -> List<Text> {
 
 // Does on the keyboard what the expert has done since the last time.
 pub fn follow(tab: BrowserTab, edit expert: Expert) {
-  var down = List<Text>()
-  for input in replace(edit expert.inputs, []) {
+  var down = List<Text>(), frames = 0
+  inputs = replace(edit expert.inputs, [])
+  for i, input in inputs {
     match input {
       :tap(move) => tab.press(key_to(move))
       :frame(controls) => {
@@ -54,7 +55,10 @@ pub fn follow(tab: BrowserTab, edit expert: Expert) {
         for key in down.filter(key => not keys.has(key)) { tab.key_up(key) }
         for key in keys.filter(key => not down.has(key)) { tab.key_down(key) }
         down = keys
-        wait(50ms)
+
+        // One long wait is quicker than many short ones.
+        frames += 1
+        if inputs.get(i + 1) != input { wait(50ms * replace(edit frames, 0)) }
       }
     }
   }

@@ -12,6 +12,7 @@ h2 { font-size: 1.35rem; line-height: 1.2; }
 .wish, .present, .sitting-out { line-height: 1.3; }
 .wish strong { color: var(--red); }
 .present { font-weight: 700; }
+.hint:has(+ .present) { min-height: 0; }
 .sitting-out { font-size: 0.85em; }
 
 .room-sign { grid-area: room; }
@@ -52,6 +53,12 @@ h2 { font-size: 1.35rem; line-height: 1.2; }
   .sign { padding: 0.45rem 0.7rem; font-size: 0.85rem; }
   h2, .figures strong, .commentary p { font-size: 0.95rem; }
   .hint { margin-top: 0; }
+
+  /* A busy day has more to say in the same room. */
+  .room-sign:has(.wish), .sitting-out { font-size: 0.75rem; }
+  .wish, .wish ~ p, .sitting-out { line-height: 1.15; }
+  .room-sign:has(.present) .overline { height: 0; overflow: hidden; }
+  .troupe-sign:has(.sitting-out) { gap: 0; }
 }
 
 /* In a tall window they're both under it, in smaller type when they share that room. */

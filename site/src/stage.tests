@@ -1,6 +1,8 @@
 // What's in front of what, so that the player can always see the troupe and its marks.
-import test_tabs { BoundingBox, BrowserTab, css, wait }
-import ./player { hold, marked, pile_up, play, set_off, stop_short, tap_keys, walk_to }
+import test_tabs { BoundingBox, BrowserTab, css, open_tab, wait }
+import ./player {
+  begin_day, follow, go_on, hold, marked, pile_up, play, set_off, stop_short, tap_keys, walk_to,
+}
 import ./rules/visitors { Visitor }
 
 with test_tabs
@@ -174,4 +176,48 @@ test "in any window, even a pile of news covers nothing, wherever the troupe mig
     expect marks.all(mark => not covers.any(cover => cover.overlaps(mark)))
     expect news.x >= 0.0 and news.x + news.width <= F64(width) and news.y >= 0.0
   }
+}
+
+// The windows in which a sign, a button or the news lies where a mark could be, or over another.
+fn crowded(tab: BrowserTab) -> List<(Int, Int)> {
+  var found = List<(Int, Int)>()
+  for (width, height) in windows {
+    tab.resize(width, height)
+    boxes = tab.bounding_boxes(css(".sign, .news p, button")) + [room_for_marks(tab)]
+    for i, box in boxes {
+      if boxes[..i].any(other => other.overlaps(box)) { found.push((width, height)) }
+    }
+  }
+
+  found
+}
+
+test "in any window, a busy day's longest signs cover nothing, wherever the troupe might be" {
+  set_time_limit(120s)
+  tab = open_tab("/")
+
+  // The second caller on this day wishes for the pose with the longest name and recipe.
+  var expert = begin_day(tab, 7)
+  expert.line_up(3, "d", -20.0)
+  expert.walk_on()
+  expert.please()
+  follow(tab, edit expert)
+  go_on(tab, edit expert)
+  expect tab.is_visible("Sitting out: Olga, Magda and Lola.") and crowded(tab) == []
+
+  expert.reach(:hall)
+  expert.line_up(4, "aa", 0.0)
+  follow(tab, edit expert)
+  expect tab.is_visible("Now: the Leaning Tower") and crowded(tab) == []
+}
+
+test "in any window, a busy day's signs leave room for a pile of news" {
+  set_time_limit(120s)
+  tab = open_tab("/")
+
+  // This day's route begins as the postie's own does.
+  _ = begin_day(tab, 14)
+  play(tab, pile_up, () => {})
+  expect tab.count(css(".news span")) == 4 and tab.count(css(".urgent")) == 1
+  expect crowded(tab) == [] and cluttered(tab) == []
 }

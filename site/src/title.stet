@@ -84,6 +84,9 @@ view BusyDay() {
         <p class="day-record">"Record: {best.pleased} pleased on day {best.day}"</p>
       }
     </div>
+    <p id="refusal" role="alert">
+      if @is_refused { "A day is a whole number from 1 to {last_day}." }
+    </p>
     <div class="choices">
       <label>
         "Day"
@@ -99,9 +102,6 @@ view BusyDay() {
       </label>
       <button class="primary">"Begin the day"</button>
     </div>
-    <p id="refusal" role="alert">
-      if @is_refused { "A day is a whole number from 1 to {last_day}." }
-    </p>
   </form>
 }
 
