@@ -1,10 +1,8 @@
 // A busy day, from one caller to the next. The present walk holds all that there is to know of it.
 import ./acrobats { Acrobat }
 import ./caller { Caller, DayNumber, Pose }
-import ./gait { Controls }
-import ./strain { Step }
 import ./verdict { shape_of }
-import ./walk { Move, Walk }
+import ./walk { Walk }
 
 const fewest_to_please = 7
 
@@ -40,7 +38,7 @@ pub fn pleased_so_far(walk: Walk) -> Int {
 }
 
 pub fn first_walk(day: DayNumber) -> Walk {
-  claim result.caller is some(caller) and caller.day == day and caller.number == 1
+  claim result.caller == Caller.first(day)
   claim pleased_so_far(result) == 0
   claim result.pyramid.places.size == 10 and result.pyramid.height() == 4
 
@@ -51,9 +49,7 @@ pub fn first_walk(day: DayNumber) -> Walk {
 pub fn next_walk(walk: Walk) -> Walk? {
   claim (result is not none) == has_pleased(walk)
   claim if result is some(next) and walk.caller is some(caller) {
-    next.caller is some(following)
-      and following.day == caller.day
-      and following.number == caller.number + 1
+    next.caller == caller.next()
       and pleased_so_far(next) == pleased_so_far(walk)
       and next.elapsed_ms == 0
       and next.falls.is_empty()
@@ -68,26 +64,8 @@ pub fn next_walk(walk: Walk) -> Walk? {
   claim if result is some(next) { next.pyramid.places.size >= 7 and next.pyramid.height() == 4 }
 
   if not has_pleased(walk) { return none }
-  Walk.to_caller((try walk.caller).next(), Acrobat.all.filter(one => not walk.has_fallen(one)))
-}
-
-spec fn after_tap(before: Walk, move: Move) -> Walk {
-  var walk = before
-  _ = walk.perform(move)
-  walk
-}
-
-spec fn after_step(before: Walk, controls: Controls, step: Step) -> Walk {
-  var walk = before
-  _ = walk.advance(controls, step)
-  walk
-}
-
-// The count goes up by one in the step that opens the door to a pleased caller, and that's all that
-// any tap or step does to it.
-pub proof fn counts_each_once(before: Walk, move: Move, controls: Controls, step: Step) {
-  spec after = after_step(before, controls, step)
-  claim pleased_so_far(after_tap(before, move)) == pleased_so_far(before)
-  claim pleased_so_far(after)
-    == pleased_so_far(before) + if has_pleased(after) and not before.has_arrived { 1 } else { 0 }
+  troupe = Acrobat.all.filter(one => not walk.has_fallen(one))
+  prove troupe.all_distinct(one => one)
+  proof pigeonhole(walk.pyramid.aboard(), one => one, troupe)
+  Walk.to_caller((try walk.caller).next(), troupe)
 }

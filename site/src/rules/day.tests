@@ -1,6 +1,7 @@
 import ./caller { callers }
 import ./expert { Expert }
 import ./house { Room }
+import ./gait { Controls }
 
 // Every troupe that can set off, which is any seven or more.
 fn troupes() -> List<List<Acrobat>> {

@@ -2,6 +2,7 @@
 import ./acrobats { Acrobat }
 import ./bodies { misfits, steering_limits }
 import ./caller { Caller }
+import ./day { has_pleased, pleased_so_far }
 import ./gait { Controls, Gait }
 import ./house { Room, room_length }
 import ./loads { Load, Percent, bottom_row, loads }
@@ -94,6 +95,12 @@ pub type Walk {
     identical(@gait.stance, (old @gait).stance)
       and @pyramid.floor_middle() - @pyramid.middle()
         == (old @pyramid).floor_middle() - (old @pyramid).middle()
+  }
+  // A day's count goes up by one as the door opens to a pleased caller, and never changes
+  // otherwise.
+  claim every pub method {
+    pleased_so_far(self)
+      == pleased_so_far(old self) + if has_pleased(self) and not old @has_arrived { 1 } else { 0 }
   }
   // The visitor sees the troupe just as it arrived.
   claim every pub method {
