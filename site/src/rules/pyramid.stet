@@ -342,6 +342,36 @@ fn Pyramid.turns(self, side: Side) -> List<Acrobat> {
   @aboard().sorted_by(one => (-@places[one].row, -side.sign * @places[one].x()))
 }
 
+// Everyone who climbed in one beat of a lean, and the place that each of them left.
+pub type Beat = Map<Acrobat, Place>
+
+pub fn Pyramid.beat_since(self, before: Pyramid) -> Beat {
+  before.places.filter((one, was) => @places.get(one) != was)
+}
+
+// Whether any of this beat's climbers is aboard, and away from the place that they left.
+pub fn Pyramid.has_moved_from(self, beat: Beat) -> Bool {
+  beat.any((one, was) => @places.get(one) is some(here) and here != was)
+}
+
+// Sends this beat's climbers who are still aboard back to the places that they left. A fall since
+// then may have made that impossible, and if so it moves nobody and returns false.
+pub fn Pyramid.climb_back(edit self, beat: Beat) -> Bool {
+  places = Map.of(@aboard(), one => (one, beat.get(one) else @places[one]))
+  if not can_stand(places) { return false }
+  earlier = Pyramid { places, off_center: @off_center }
+  if earlier.floor_middle() != @floor_middle() { return false }
+  self = earlier
+  true
+}
+
+fn can_stand(places: Map<Acrobat, Place>) -> Bool {
+  places.all((one, here) => {
+    (here.row == 0 or places.any((_, lower) => here.rests_on(lower)))
+      and places.all((other, there) => one == other or here != there)
+  })
+}
+
 // Takes the fallers out. Anyone who is left with no support drops into the nearest opening, since
 // nobody is willing to get down.
 pub fn Pyramid.lose(edit self, fallers: [Acrobat]) {

@@ -157,3 +157,75 @@ test "every climb agrees with a plain model" (moves: List<Move>, side: Side) {
     expect (2 * place.slot + place.row, Int(place.row)) == model_climb(pyramid, climber, side)
   }
 }
+
+fn lean_once(edit pyramid: Pyramid, side: Side) -> Beat {
+  before = copy pyramid
+  _ = pyramid.lean(side)
+  pyramid.beat_since(before)
+}
+
+test "a beat names just those who climbed, and they can all climb back" (
+  moves: List<Move>,
+  side: Side,
+) {
+  before = after(moves)
+  var pyramid = copy before
+  beat = lean_once(edit pyramid, side)
+  for one, was in before.places { expect beat.has(one) == (pyramid.places[one] != was) }
+
+  expect pyramid.has_moved_from(beat) == not beat.is_empty()
+  expect pyramid.climb_back(beat) and pyramid == before and not pyramid.has_moved_from(beat)
+}
+
+test "after a fall, the climbers who are left go back, and the fallen don't" {
+  (faller, shape) =
+    each((Acrobat.tiny, "  P/ L R/S K Y/ B O M"), (Acrobat.pip, "  L R/ S K Y/T B O M"))
+  var pyramid = Pyramid.rehearsal()
+  beat = lean_once(edit pyramid, :right)
+  pyramid.lose([faller])
+  expect pyramid.climb_back(beat) and sketch(pyramid).join("/") == shape
+}
+
+test "a climber who has dropped into the midst of the bottom row goes back up" {
+  floor = [0, 1, 2, 4].map(slot => Place { row: 0, slot })
+  var pyramid = standing_in(
+    floor + [Place { row: 1, slot: 0 }, Place { row: 2, slot: 0 }, Place { row: 2, slot: -1 }]
+  )
+  beat = lean_once(edit pyramid, :right)
+  pyramid.lose([:olga, :tiny])
+  expect sketch(pyramid) == ["  Y", " K", "B S     M"]
+  expect pyramid.climb_back(beat) and sketch(pyramid) == ["Y S", " K", "B       M"]
+}
+
+// Leans left after these moves, loses the fallers, and finds that there's no way back from `shape`.
+fn expect_no_way_back(moves: [Move], fallers: [Acrobat], shape: [Text]) {
+  var pyramid = after(moves)
+  beat = lean_once(edit pyramid, :left)
+  pyramid.lose(fallers)
+  before = copy pyramid
+  expect sketch(pyramid) == shape and pyramid.has_moved_from(beat)
+  expect not pyramid.climb_back(beat) and pyramid == before
+}
+
+test "nobody goes back to a place that's taken, or onto thin air, or off an end of the bottom row" {
+  // Kofi has dropped into the place that Yuki left.
+  expect_no_way_back([], [:bruno, :olga], [" P R", "  L Y", " S   K", "T     M"])
+
+  // The place that Yuki left was on Olga and Magda.
+  expect_no_way_back([], [:olga, :magda], [" P R", "  L Y", " S K", "T B"])
+
+  // Pip climbed out over Kofi, and has dropped to the floor beyond him.
+  expect_no_way_back([:crouch, :crouch], [:kofi], ["   L Y R", "P   T B O M S"])
+}
+
+test "nobody climbs back from under someone who has landed on them alone" {
+  var pyramid = standing_in([
+    Place { row: 0, slot: 0 },
+    Place { row: 0, slot: 1 },
+    Place { row: 1, slot: 1 },
+    Place { row: 2, slot: 1 },
+  ])
+  before = copy pyramid
+  expect not pyramid.climb_back(Map.of_pairs([(Acrobat.tiny, Place { row: 1, slot: -1 })]))
+  expect pyramid == before
+}
