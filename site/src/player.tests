@@ -35,6 +35,7 @@ table key_to(move: Move) -> Str {
   :stop         => "w"
   :lean(:left)  => "a"
   :lean(:right) => "d"
+  :take_back    => "e"
 }
 
 fn arrows(controls: Controls) -> List<Text> {

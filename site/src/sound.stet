@@ -22,7 +22,7 @@ fn tune(event: Event) -> List<Note> {
     :climbed => arpeggio([9.0, 14.0], 0.06, 0.1)
     :crouched => [Note { pitch: 5.0, length: 0.25, slide: -12.0 }]
     :stacked => [Note { pitch: 0.0, length: 0.35, slide: 24.0 }]
-    :too_slow => [Note { pitch: -10.0 }]
+    :too_slow | :nothing_to_take_back => [Note { pitch: -10.0 }]
     :bumped => [Note { pitch: -14.0, length: 0.2, slide: -10.0 }]
     :cleared => arpeggio([7.0, 12.0, 16.0], 0.08, 0.3)
     :fell(_, _) => [

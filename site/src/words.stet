@@ -61,6 +61,7 @@ fn call(walk: Walk) -> Text {
 pub fn remark(event: Event, walk: Walk) -> Text? {
   match event {
     :too_slow => "Get walking first, and then stop short."
+    :nothing_to_take_back => "No lean to take back."
     :bumped => "Oof! That’s the wall. Steer to the doorway."
     :cleared => "Hup! Nobody touched the sides."
     :rang => "Ding-dong! “{call(walk)}”"

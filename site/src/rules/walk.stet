@@ -8,7 +8,7 @@ import ./house { Room, room_length }
 import ./loads { Load, Percent, bottom_row, loads }
 import ./outlines { Point }
 import ./places { Side }
-import ./pyramid { Pyramid, is_beat }
+import ./pyramid { Beat, Pyramid, is_beat }
 import ./strain { Step, Strain, is_overloaded }
 import ./verdict { Score }
 import ./visitors { Visitor }
@@ -36,7 +36,7 @@ pub data Fall {
   at_ms: Int,
 }
 
-pub type Move = lean(Side) | crouch | stop
+pub type Move = lean(Side) | take_back | crouch | stop
 
 // Something that the player should see or hear about.
 pub type Event =
@@ -44,6 +44,7 @@ pub type Event =
   | crouched
   | stacked
   | too_slow
+  | nothing_to_take_back
   | bumped
   | cleared
   | fell(List<Acrobat>, Mishap)
@@ -63,6 +64,8 @@ pub type Walk {
   pub readonly elapsed_ms: Milliseconds = 0,
   pub readonly has_arrived: Bool = false,
   next_beat_ms: Int = 0,
+  // The beats since the last crouch or quick stop that haven't been taken back, from the oldest.
+  beats: List<Beat> = [],
 }
   claim 0 <= @rooms_passed < @route().size
   // Nobody has trembled for longer than the walk has lasted.
@@ -186,6 +189,7 @@ pub fn Walk.perform(edit self, move: Move) -> Event? {
   claim terminates
   claim old @has_arrived or match move {
     :lean(side) => is_beat(old @pyramid, @pyramid, side)
+    :take_back => @pyramid.floor_middle() == (old @pyramid).floor_middle()
     :crouch => @pyramid.height() == if height > 2 { height - 1 } else { height }
     :stop => if (old @gait).is_brisk() {
       @pyramid.height() == min(height + 1, min(6, @pyramid.places.size))
@@ -198,18 +202,36 @@ pub fn Walk.perform(edit self, move: Move) -> Event? {
   match move {
     :lean(side) => {
       @next_beat_ms = @elapsed_ms + first_beat_ms
-      if @pyramid.lean(side) { :climbed } else { none }
+      @lean(side)
     }
+    :take_back => if @take_back() { :climbed } else { :nothing_to_take_back }
     :crouch => {
       @pyramid.crouch()
+      @beats.clear()
       :crouched
     }
     :stop => {
       if not @gait.stop_short() { return :too_slow }
       @pyramid.stack_higher()
+      @beats.clear()
       :stacked
     }
   }
+}
+
+fn Walk.lean(edit self, side: Side) -> Event? {
+  before = copy @pyramid
+  if not @pyramid.lean(side) { return none }
+  @beats.push(@pyramid.beat_since(before))
+  :climbed
+}
+
+// A fall can leave a beat with nobody to send back, and then it no longer counts.
+fn Walk.take_back(edit self) -> Bool {
+  last = @beats.find_last_where(beat => @pyramid.has_moved_from(beat)) else return false
+  if not @pyramid.climb_back(@beats[last]) { return false }
+  @beats.truncate(last)
+  true
 }
 
 // The shape that bears the weight in a step, which is after any beat of a lean that's held.
@@ -294,7 +316,7 @@ fn Walk.keep_leaning(edit self, lean: Side?) -> Event? {
   side = try lean
   if @elapsed_ms < @next_beat_ms { return none }
   @next_beat_ms = @elapsed_ms + beat_ms
-  if @pyramid.lean(side) { :climbed } else { none }
+  @lean(side)
 }
 
 fn Walk.bear_weight(edit self, step: Step) -> Event? {
