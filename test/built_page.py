@@ -78,7 +78,8 @@ def test_the_key_marked_with_a_letter(page):
         ("French", "a", "KeyQ", ["Lean left"]), ("French", "q", "KeyA", ["Lean left"]),
         ("French", "w", "KeyZ", ["Stop short"]), ("Russian", "ф", "KeyA", ["Lean left"]),
         ("Colemak", "s", "KeyD", ["Crouch"]), ("US", "q", "KeyQ", []), ("US", "z", "KeyZ", []),
-        ("US", "D", "KeyD", ["Lean right"]),
+        ("US", "D", "KeyD", ["Lean right"]), ("Dvorak", "e", "KeyD", ["Take back"]),
+        ("Dvorak", "d", "KeyH", ["Lean right"]), ("Russian", "у", "KeyE", ["Take back"]),
     ]:
         expect(page.key("keyDown", key, code), held, f"{keyboard} {key}")
         expect(page.key("keyUp", key, code), [], f"{keyboard} {key}, let go")
@@ -86,9 +87,9 @@ def test_the_key_marked_with_a_letter(page):
 
 def test_any_key_in_any_position(page):
     shown = dict(page.ask("all('.shape button').map(b => [b.querySelector('.key').textContent, b.ariaLabel])"))
-    expect(sorted(shown), list("ADSW"), "the buttons' letters")
-    for position in "WASDQZ":
-        for key in list("wasdWASDqQzф") + ["Dead"]:
+    expect(sorted(shown), list("ADESW"), "the buttons' letters")
+    for position in "WASDEQZ":
+        for key in list("wasdeWASDEqQzф") + ["Dead"]:
             button = shown.get(key.upper()) or shown.get(position)
             held, what = [button] if button else [], f"{key} where a US keyboard has {position}"
             expect(page.key("keyDown", key, "Key" + position), held, what)

@@ -60,11 +60,20 @@ test "a crouch or a stop that's held is just one" {
   expect tab.count(css(".scale")) == 4
 }
 
+test "a take back that's held is just one" {
+  set_time_limit(120s)
+  (hand, tab) = (each(Hand.all), set_off())
+  tab.set_frame_rate(20)
+  tap_keys(tab, "d d")
+  push(tab, hand, "e", "Take back", 1s)
+  expect spot(tab, "pip") == "60, -210"
+}
+
 test "each button shows the key that presses it" {
   tab = set_off()
   for (key, shown) in [
-    ("w", "W"), ("a", "A"), ("s", "S"), ("d", "D"), ("up", "↑"), ("down", "↓"), ("left", "←"),
-    ("right", "→"),
+    ("w", "W"), ("a", "A"), ("s", "S"), ("d", "D"), ("e", "E"), ("up", "↑"), ("down", "↓"),
+    ("left", "←"), ("right", "→"),
   ] {
     tab.key_down(key)
     expect tab.texts(css(".down .key")) == [shown]

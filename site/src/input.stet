@@ -3,19 +3,21 @@ import ./rules/gait { Controls }
 import ./rules/places { Side }
 import ./rules/walk { Move }
 
-pub type Button = forward | back | left | right | stop | crouch | lean_left | lean_right
+pub type Button = forward | back | left | right | stop | take_back | crouch | lean_left | lean_right
 
 // `key` is what a key types, and `code` is where it is. The letter on a button comes first. The
-// positions keep the left hand's four together, and serve a keyboard that has no such letters.
+// positions keep the left hand's five together, and serve a keyboard that has no such letters.
 pub table button_for(key: Str, code: Str) -> Button? {
   "w" or "W" | _                 => :stop
   "s" or "S" | _                 => :crouch
   "a" or "A" | _                 => :lean_left
   "d" or "D" | _                 => :lean_right
+  "e" or "E" | _                 => :take_back
   _          | "KeyW" or "Space" => :stop
   _          | "KeyS"            => :crouch
   _          | "KeyA"            => :lean_left
   _          | "KeyD"            => :lean_right
+  _          | "KeyE"            => :take_back
   _          | "ArrowUp"         => :forward
   _          | "ArrowDown"       => :back
   _          | "ArrowLeft"       => :left
@@ -26,6 +28,7 @@ pub table button_for(key: Str, code: Str) -> Button? {
 // What a button does at the moment that it's pressed.
 pub table move_for(button: Button) -> Move? {
   :stop       => :stop
+  :take_back  => :take_back
   :crouch     => :crouch
   :lean_left  => :lean(:left)
   :lean_right => :lean(:right)

@@ -30,7 +30,7 @@ button {
 }
 
 button:first-child { grid-column: 2; }
-button:nth-child(2) { grid-column: 1; }
+button:nth-last-child(3) { grid-column: 1; }
 button.down { background: var(--gold); box-shadow: 0 0 0 2px var(--ink); translate: 0 4px; }
 
 .key { font-size: 1.3rem; }

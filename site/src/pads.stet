@@ -5,6 +5,7 @@ import ./input { Button }
 
 table caption(button: Button) -> (Str, Str) {
   :stop       => ("Stop short", "W")
+  :take_back  => ("Take back", "E")
   :lean_left  => ("Lean left", "A")
   :crouch     => ("Crouch", "S")
   :lean_right => ("Lean right", "D")
@@ -18,6 +19,7 @@ view Symbol(button: Button) {
   <Icon
     name={match button {
       :stop => icons.chevrons_up
+      :take_back => icons.rotate_ccw
       :lean_left => icons.corner_up_left
       :crouch => icons.chevrons_down
       :lean_right => icons.corner_up_right
@@ -31,7 +33,7 @@ view Symbol(button: Button) {
 
 pub view Pads() {
   <div class="pad shape" role="group" aria-label="The pyramid’s shape">
-    for button in [Button.stop, :lean_left, :crouch, :lean_right] { <PadButton button={button}/> }
+    for button in [Button.stop, :take_back, :lean_left, :crouch, :lean_right] { <PadButton button={button}/> }
   </div>
   <div class="pad feet" role="group" aria-label="The bottom row’s feet">
     for button in [Button.forward, :left, :back, :right] { <PadButton button={button}/> }

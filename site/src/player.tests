@@ -134,8 +134,8 @@ pub fn stop_short(tab: BrowserTab) {
   wait(300ms)
 }
 
-// Follows the hints on the way to the postie, as far as the front hall.
-pub fn reach_the_hall(tab: BrowserTab) {
+// Follows the hints on the way to the postie, as far as the stairs.
+pub fn reach_the_stairs(tab: BrowserTab) {
   hold(tab, "right", 500ms)
   walk_to(tab, "The attic")
   tab.press("s")
@@ -147,6 +147,10 @@ pub fn reach_the_hall(tab: BrowserTab) {
   tap_keys(tab, "s d d")
   hold(tab, "right", 750ms)
   walk_to(tab, "The stairs")
+}
+
+pub fn reach_the_hall(tab: BrowserTab) {
+  reach_the_stairs(tab)
   tab.press("s")
   stop_short(tab)
   tap_keys(tab, "a a a")
