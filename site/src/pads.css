@@ -40,3 +40,8 @@ button.down { background: var(--gold); box-shadow: 0 0 0 2px var(--ink); transla
   .key { display: none; }
   .symbol { display: block; }
 }
+
+/* On a phone that's on its side, this keeps "Take back" off a scale at the left wall. */
+@media (max-height: 30rem) {
+  .shape { padding-right: 1px; }
+}

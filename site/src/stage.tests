@@ -178,6 +178,27 @@ test "in any window, even a pile of news covers nothing, wherever the troupe mig
   }
 }
 
+test "in any window, “Take back” is right of “Stop short”, clear of any mark and all that's said" {
+  set_time_limit(120s)
+
+  // A scale at the left wall reaches further toward the button than any other mark can.
+  tab = set_off()
+  play(tab, each("left*40 e", "left*40 d d d d"), () => {})
+  for (width, height) in windows {
+    tab.resize(width, height)
+    (stop, button) = (tab.bounding_box("Stop short"), tab.bounding_box("Take back"))
+    expect button.y == stop.y and 0.0 < button.x - (stop.x + stop.width) < 10.0
+    expect tab.count(css(".commentary p")) == 1 and not tab.overflows_horizontally("Take back")
+    expect not tab.bounding_boxes(css(".sign, .commentary p")).any(box => box.overlaps(button))
+
+    // The button's outline is drawn two pixels outside its box.
+    marks = tab.bounding_boxes(css(".misfit, .countdown, .scale"))
+    expect marks.all(
+      mark => mark.x >= button.x + button.width + 2.0 or mark.y + mark.height < button.y - 2.0
+    )
+  }
+}
+
 // The windows in which a sign, a button or the news lies where a mark could be, or over another.
 fn crowded(tab: BrowserTab) -> List<(Int, Int)> {
   var found = List<(Int, Int)>()
