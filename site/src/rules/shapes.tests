@@ -28,8 +28,8 @@ fn nearest_openings(standing: [Place], from: Place) -> List<Place> {
 }
 
 // The lowest land first, and those in one row may do so in any order.
-fn land(standing: [Place], in_the_air: [Place], edit found: Set<Shape>) {
-  if in_the_air.is_empty() { return found.add(shape_of(standing)) }
+fn land(standing: [Place], in_the_air: [Place], edit found: List<List<Place>>) {
+  if in_the_air.is_empty() { return found.push(standing) }
   for from in in_the_air.filter(place => place.row == in_the_air[0].row) {
     for to in Set.of(nearest_openings(standing, from)) {
       land(standing + [to], in_the_air.filter(place => place != from), edit found)
@@ -37,9 +37,9 @@ fn land(standing: [Place], in_the_air: [Place], edit found: Set<Shape>) {
   }
 }
 
-// The shapes that those who are left after a fall may settle into.
-fn settled(survivors: Shape) -> Set<Shape> {
-  var standing = List<Place>(), in_the_air = List<Place>(), found = Set<Shape>()
+// The places that those who are left after a fall may settle into.
+fn landings(survivors: Shape) -> List<List<Place>> {
+  var standing = List<Place>(), in_the_air = List<Place>(), found = List<List<Place>>()
   for place in survivors {
     if is_open(standing, place) { standing.push(place) } else { in_the_air.push(place) }
   }
@@ -47,6 +47,8 @@ fn settled(survivors: Shape) -> Set<Shape> {
   land(standing, in_the_air, edit found)
   found
 }
+
+fn settled(survivors: Shape) -> Set<Shape> { Set.of(landings(survivors).map(shape_of)) }
 
 test "after any fall, the supported stay put and the rest take the nearest openings" (
   moves: List<Move>,
@@ -83,20 +85,25 @@ fn add_falls(shape: Shape, edit tried: Set<Shape>, edit found: List<Shape>) {
   }
 }
 
-fn reachable() -> Set<Shape> {
-  // A crouch or a quick stop ends in one of these, and never puts all ten on the floor.
-  var waiting = List<Shape>()
+// A crouch or a quick stop ends in one of these, and never puts all ten on the floor.
+fn tidy_shapes() -> List<Shape> {
+  var shapes = List<Shape>()
   for count in 1..=10 {
     for height in (if count == 10 { 2 } else { 1 })..=min(count, 6) {
-      waiting.push(shape_of(Pyramid.stacked(Acrobat.all[..count], height).places.values()))
+      shapes.push(shape_of(Pyramid.stacked(Acrobat.all[..count], height).places.values()))
     }
   }
 
+  shapes
+}
+
+fn reachable(with_falls: Bool = true) -> Set<Shape> {
+  var waiting = tidy_shapes()
   var shapes = Set<Shape>(), tried = Set<Shape>()
   while waiting.pop() is some(shape) {
     if shapes.has(shape) { continue }
     shapes.add(shape)
-    add_falls(shape, edit tried, edit waiting)
+    if with_falls { add_falls(shape, edit tried, edit waiting) }
     for side in Side.all {
       var pyramid = standing_in(shape)
       if pyramid.lean(side) { waiting.push(shape_of(pyramid.places.values())) }
@@ -115,6 +122,97 @@ test "no shape that play can reach is wider than ten in a row" {
   for shape in reachable() {
     xs = shape.map(place => place.x())
     widest = max(widest, (xs.max() else 0) - (xs.min() else 0))
+  }
+
+  expect widest == widest_span
+}
+
+// Taking back a beat after a fall can make a shape that no lean could. So from the first fall on,
+// this second search keeps just the bottom row, and allows the rest to stand on it in any way at
+// all. `kept` has the slots of those who have been in it since the last crouch or quick stop.
+data Footing { floor: List<Int>, kept: List<Int>, above: Int }
+
+fn footing_of(places: [Place], kept: [Int]) -> Footing {
+  floor = places.filter(place => place.row == 0).map(place => Int(place.slot)).sorted()
+  Footing {
+    floor: floor.map(slot => slot - floor[0]),
+    kept: floor.filter(slot => kept.has(slot)).map(slot => slot - floor[0]),
+    above: places.size - floor.size,
+  }
+}
+
+// Every way for the rest to stand on this bottom row.
+fn stackings(footing: Footing) -> Set<Shape> {
+  var shapes = Set.of([footing.floor.map(slot => Place { row: 0, slot })])
+  for _ in 0..footing.above {
+    var taller = Set<Shape>()
+    for shape in shapes {
+      for place in shape.flat_map(lower => lower.places_above()) {
+        if not shape.has(place) { taller.add(shape_of(shape + [place])) }
+      }
+    }
+
+    shapes = taller
+  }
+
+  shapes
+}
+
+// Any who have dropped into the bottom row may go back up, if that leaves its middle where it is.
+fn add_risings(footing: Footing, edit found: Set<Footing>) {
+  Footing { floor, kept, above } = footing
+  var choices: List<List<Int>> = [kept]
+  for slot in floor {
+    if not kept.has(slot) { choices += choices.map(slots => slots + [slot]) }
+  }
+
+  for slots in choices {
+    if slots.is_empty() or (slots.min() else 0) + (slots.max() else 0) != floor.last() { continue }
+    risen = footing_of(slots.map(slot => Place { row: 0, slot }), kept)
+    found.add(Footing { ..risen, above: above + floor.size - slots.size })
+  }
+}
+
+// Adds the bottom rows that may come of any one or more of these falling.
+fn add_footings(
+  shape: Shape,
+  kept: [Int],
+  edit tried: Set<(Shape, List<Int>)>,
+  edit found: Set<Footing>,
+) {
+  if shape.size == 1 { return }
+  for faller in shape {
+    rest = shape.filter(place => place != faller)
+    still = kept.filter(slot => faller != Place { row: 0, slot }).map(slot => slot - rest[0].slot)
+    survivors = shape_of(rest)
+    if tried.has((survivors, still)) { continue }
+    tried.add((survivors, still))
+    for places in landings(survivors) { found.add(footing_of(places, still)) }
+
+    add_footings(survivors, still, edit tried, edit found)
+  }
+}
+
+test "nor is any that taking back a beat can lead to" {
+  set_time_limit(120s)
+  var footings = Set<Footing>(), tried = Set<(Shape, List<Int>)>(), widest = 0
+  for shape in reachable(with_falls: false) {
+    floor = shape.filter(place => place.row == 0).map(place => Int(place.slot))
+    add_footings(shape, floor, edit tried, edit footings)
+  }
+
+  var done = Set<Footing>()
+  while footings.size > done.size {
+    for footing in copy footings {
+      if done.has(footing) { continue }
+      done.add(footing)
+      add_risings(footing, edit footings)
+      for shape in stackings(footing) {
+        xs = shape.map(place => place.x())
+        widest = max(widest, (xs.max() else 0) - (xs.min() else 0))
+        add_footings(shape, footing.kept, edit tried, edit footings)
+      }
+    }
   }
 
   expect widest == widest_span
