@@ -33,7 +33,9 @@ view Symbol(button: Button) {
 
 pub view Pads() {
   <div class="pad shape" role="group" aria-label="The pyramid’s shape">
-    for button in [Button.stop, :take_back, :lean_left, :crouch, :lean_right] { <PadButton button={button}/> }
+    for button in [Button.stop, :take_back, :lean_left, :crouch, :lean_right] {
+      <PadButton button={button}/>
+    }
   </div>
   <div class="pad feet" role="group" aria-label="The bottom row’s feet">
     for button in [Button.forward, :left, :back, :right] { <PadButton button={button}/> }

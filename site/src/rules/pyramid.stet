@@ -23,7 +23,7 @@ pub type Pyramid {
 
 // A tidy bottom row is within slots 0 to 9. Only a fall can take it further, and by at most five
 // slots, since those who drop to the floor land in the floor_below where they were.
-spec fn is_in_reach(place: Place, aboard: Int) -> Bool {
+pub spec fn is_in_reach(place: Place, aboard: Int) -> Bool {
   drift = 5 * (10 - aboard)
   -drift - place.row <= place.slot <= 9 + drift
 }
@@ -306,6 +306,7 @@ pub fn Pyramid.lean(edit self, side: Side) -> Bool {
 
   // However long the lean goes on, it drops nobody, and leaves the bottom row as it is.
   claim every one: Acrobat { @places.has(one) == (old @places).has(one) }
+  claim @places.size == (old @places).size
   claim every one, was in old @places {
     @places[one] == was
       or (was.row > 0 and @places[one].row > 0 and @places[one].is_toward(side, was))
@@ -346,20 +347,75 @@ fn Pyramid.turns(self, side: Side) -> List<Acrobat> {
 pub type Beat = Map<Acrobat, Place>
 
 pub fn Pyramid.beat_since(self, before: Pyramid) -> Beat {
+  claim is_record_of(result, before, self)
+
   before.places.filter((one, was) => @places.get(one) != was)
+}
+
+// Whether this beat names just those who moved between the two shapes, and where they were.
+pub spec fn is_record_of(beat: Beat, before: Pyramid, after: Pyramid) -> Bool {
+  every one: Acrobat {
+    was = before.places.get(one)
+    beat.get(one) == if after.places.get(one) == was { none } else { was }
+  }
 }
 
 // Whether any of this beat's climbers is aboard, and away from the place that they left.
 pub fn Pyramid.has_moved_from(self, beat: Beat) -> Bool {
+  claim result == not is_taken_back(self, self, beat)
+
   beat.any((one, was) => @places.get(one) is some(here) and here != was)
+}
+
+// Whether each climber who is aboard has gone back to the place that they left, and nobody else has
+// moved.
+pub spec fn is_taken_back(before: Pyramid, after: Pyramid, beat: Beat) -> Bool {
+  every one: Acrobat {
+    goes_back = before.places.has(one) and beat.has(one)
+    after.places.get(one) == if goes_back { beat.get(one) } else { before.places.get(one) }
+  }
+}
+
+// Whether going back gives a shape that keeps Pyramid's rules, and the bottom row's middle.
+pub spec fn can_take_back(pyramid: Pyramid, beat: Beat) -> Bool {
+  any earlier: Pyramid {
+    is_taken_back(pyramid, earlier, beat) and earlier.floor_middle() == pyramid.floor_middle()
+  }
 }
 
 // Sends this beat's climbers who are still aboard back to the places that they left. A fall since
 // then may have made that impossible, and if so it moves nobody and returns false.
 pub fn Pyramid.climb_back(edit self, beat: Beat) -> Bool {
+  proved require every _, place in beat { is_in_reach(place, @places.size) }
+  claim result == can_take_back(old self, beat)
+  claim if result { is_taken_back(old self, self, beat) } else { identical(self, old self) }
+  claim @floor_middle() == old @floor_middle() and @middle() == old @middle()
+  claim @places.size == (old @places).size
+  claim never panics
+
   places = Map.of(@aboard(), one => (one, beat.get(one) else @places[one]))
+  prove every one: Acrobat {
+    places.get(one)
+      == if @places.has(one) and beat.has(one) { beat.get(one) } else { @places.get(one) }
+  }
+
+  proof pigeonhole(places.keys(), one => one, @places.keys())
+  proof pigeonhole(@places.keys(), one => one, places.keys())
+  prove every other: Pyramid {
+    if is_taken_back(self, other, beat) { can_stand(places) }
+  } by {
+    stands_as(other, places)
+  }
+
   if not can_stand(places) { return false }
   earlier = Pyramid { places, off_center: @off_center }
+  prove is_taken_back(self, earlier, beat)
+  prove every other: Pyramid {
+    if is_taken_back(self, other, beat) { other.floor_middle() == earlier.floor_middle() }
+  } by {
+    if is_taken_back(self, other, beat) { same_floor_same_middle(other, earlier) }
+  }
+
   if earlier.floor_middle() != @floor_middle() { return false }
   self = earlier
   true
@@ -382,6 +438,7 @@ pub fn Pyramid.lose(edit self, fallers: [Acrobat]) {
   // A fall lifts nobody, and doesn't carry sideways anyone who keeps their place.
   claim every one, place in @places { place.row <= (old @places)[one].row }
   claim @middle() == old @middle()
+  claim @places.size <= (old @places).size
   claim never panics
 
   survivors = @aboard().filter(one => not fallers.has(one)).sorted_by(one => @places[one].row)

@@ -111,3 +111,37 @@ proof fn has_opening_below(pyramid: Pyramid, from: Place) {
     pigeonhole(ten, place => place, pyramid.places.values())
   }
 }
+
+pub spec fn is_same_floor(a: Pyramid, b: Pyramid) -> Bool {
+  every one: Acrobat {
+    (here, there) = (a.places.get(one), b.places.get(one))
+    here == there or (here?.row != 0 and there?.row != 0)
+  }
+}
+
+pub proof fn same_floor_same_middle(a: Pyramid, b: Pyramid) {
+  require is_same_floor(a, b)
+  claim a.floor_middle() == b.floor_middle()
+
+  left = a.places.values().filter(place => place.row == 0).map(place => Int(place.slot))
+  right = b.places.values().filter(place => place.row == 0).map(place => Int(place.slot))
+  prove every slot in left { right.has(slot) } by { prove b.is_taken(Place { row: 0, slot }) }
+  prove every slot in right { left.has(slot) } by { prove a.is_taken(Place { row: 0, slot }) }
+  prove left.min() == right.min() and left.max() == right.max()
+}
+
+proof fn stands_as(pyramid: Pyramid, places: Map<Acrobat, Place>) {
+  require every one: Acrobat { places.get(one) == pyramid.places.get(one) }
+  claim can_stand(places)
+
+  prove every one, here in places { pyramid.places.get(one) == here }
+  prove every _, here in places {
+    here.row == 0 or any _, lower in places { here.rests_on(lower) }
+  } by {
+    prove here.row == 0 or pyramid.is_supported(here)
+  }
+
+  prove every one, here in places {
+    every other, there in places { one == other or here != there }
+  }
+}

@@ -4,7 +4,7 @@ import ./caller { Caller }
 import ./gait { Controls }
 import ./places { Place, Side }
 import ./pyramid { sketch }
-import ./walk { Event, Move, Walk, hold, play_well, walk_through }
+import ./walk { Event, Leaning, Move, Walk, go_there_and_back, hold, play_well, walk_through }
 
 fn tap(edit walk: Walk, moves: [Move]) {
   for move in moves { _ = walk.perform(move) }
@@ -27,6 +27,13 @@ test "any run of beats, taken straight back, leaves everyone where they began" (
   var walk = copy start
   beats = sides.count(side => walk.perform(:lean(side)) == :climbed)
   expect take_all_back(edit walk) == beats and walk.pyramid == start.pyramid
+}
+
+test "the proof of that covers a run of taps, held beats and walking" {
+  var walk = Walk(:postie)
+  held = List.filled(30, Leaning.step(Controls { stride: 1, lean: :left }, 50))
+  expect go_there_and_back(edit walk, held + [:tap(:right), :tap(:left)])
+  expect walk.pyramid == Walk(:postie).pyramid and walk.elapsed_ms == 1500
 }
 
 test "a beat in which nobody moved doesn't count, whether it's tapped or held" {

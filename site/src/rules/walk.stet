@@ -8,10 +8,15 @@ import ./house { Room, room_length }
 import ./loads { Load, Percent, bottom_row, loads }
 import ./outlines { Point }
 import ./places { Side }
-import ./pyramid { Beat, Pyramid, is_beat }
+import ./pyramid {
+  Beat, Pyramid, can_take_back, is_beat, is_in_reach, is_record_of, is_same_floor, is_taken_back,
+  same_floor_same_middle,
+}
 import ./strain { Step, Strain, is_overloaded }
 import ./verdict { Score }
 import ./visitors { Visitor }
+
+part walk_round_trip
 
 // A lean that's held pauses after its first beat, so that a tap is just one.
 const first_beat_ms = 450
@@ -81,6 +86,10 @@ pub type Walk {
     }
   }
   claim @falls.all_distinct(fall => fall.acrobat)
+  // Nobody can be sent back as far as either end of Slot.
+  claim every beat in @beats {
+    every _, place in beat { is_in_reach(place, @pyramid.places.size) }
+  }
   // No play changes who is at the door, or who is sitting out.
   claim every pub method {
     @visitor == old @visitor and @caller == old @caller and @sitting_out == old @sitting_out
@@ -183,19 +192,59 @@ pub fn Walk.scales(self) -> List<Load> {
 // Those who would be knocked off if the doorway were here.
 pub fn Walk.misfits(self) -> List<Acrobat> { misfits(@pyramid, @gait.stance, @room().doorway()) }
 
+spec fn is_same_shape(a: Pyramid, b: Pyramid) -> Bool {
+  every one: Acrobat { a.places.get(one) == b.places.get(one) }
+}
+
+// Whether `beats` are this walk's, and one more if anyone has moved to make `shape`.
+spec fn counts_beat(walk: Walk, shape: Pyramid, beats: List<Beat>) -> Bool {
+  count = walk.beats.size
+  if is_same_shape(shape, walk.pyramid) { return identical(beats, walk.beats) }
+
+  beats.size == count + 1
+    and identical(beats[..count], walk.beats[..])
+    and is_record_of(beats[count], walk.pyramid, shape)
+}
+
+// Whether the last beat that would move anyone has been taken back. If there's none, or it can't
+// be, then nothing may change.
+spec fn takes_back_a_beat(before: Walk, after: Walk) -> Bool {
+  (pyramid, beats) = (before.pyramid, before.beats)
+  last = beats.find_last_where(beat => pyramid.has_moved_from(beat))
+  if last is some(at) and can_take_back(pyramid, beats[at]) {
+    is_taken_back(pyramid, after.pyramid, beats[at]) and identical(after.beats[..], beats[..at])
+  } else {
+    identical(after, before)
+  }
+}
+
 pub fn Walk.perform(edit self, move: Move) -> Event? {
   spec height = (old @pyramid).height()
   claim never panics
   claim terminates
   claim old @has_arrived or match move {
-    :lean(side) => is_beat(old @pyramid, @pyramid, side)
-    :take_back => @pyramid.floor_middle() == (old @pyramid).floor_middle()
+    :lean(side) => is_beat(old @pyramid, @pyramid, side) and is_same_floor(old @pyramid, @pyramid)
+    :take_back => takes_back_a_beat(old self, self)
     :crouch => @pyramid.height() == if height > 2 { height - 1 } else { height }
     :stop => if (old @gait).is_brisk() {
       @pyramid.height() == min(height + 1, min(6, @pyramid.places.size))
     } else {
       identical(@pyramid, old @pyramid)
     }
+  }
+
+  // A beat counts if anyone moved in it, and until the next crouch or quick stop.
+  claim old @has_arrived or match move {
+    :lean(_) => counts_beat(old self, @pyramid, @beats)
+    :take_back => (result == Event.nothing_to_take_back) == (@beats.size == (old @beats).size)
+    :crouch => @beats.is_empty()
+    :stop => if (old @gait).is_brisk() { @beats.is_empty() } else { identical(@beats, old @beats) }
+  }
+
+  // Taking back undoes no time, walking, steering or fall, and leaves a held lean at its own pace.
+  claim if move == :take_back {
+    identical(self, Walk { ..old self, pyramid: @pyramid, beats: @beats })
+      and @pyramid.floor_middle() == (old @pyramid).floor_middle()
   }
 
   if @has_arrived { return none }
@@ -288,6 +337,14 @@ pub fn Walk.advance(edit self, controls: Controls, step: Step) -> List<Event> {
 
   // Unless someone falls, the shape changes only by that beat.
   claim if not old @has_arrived and @falls.size == (old @falls).size { identical(@pyramid, shape) }
+
+  // That beat counts as a tapped one does, and no doorway or fall forgets any.
+  claim old @has_arrived or counts_beat(old self, shape, @beats)
+  claim if not old @has_arrived and @falls.size == (old @falls).size {
+    counts_beat(old self, @pyramid, @beats)
+      and is_same_floor(old @pyramid, @pyramid)
+      and every one: Acrobat { @pyramid.places.has(one) == (old @pyramid).places.has(one) }
+  }
 
   if @has_arrived { return [] }
   @tick(step)
