@@ -134,13 +134,6 @@ proof fn stands_as(pyramid: Pyramid, places: Map<Acrobat, Place>) {
   require every one: Acrobat { places.get(one) == pyramid.places.get(one) }
   claim can_stand(places)
 
-  prove every one, here in places { pyramid.places.get(one) == here }
-  prove every _, here in places {
-    here.row == 0 or any _, lower in places { here.rests_on(lower) }
-  } by {
-    prove here.row == 0 or pyramid.is_supported(here)
-  }
-
   prove every one, here in places {
     every other, there in places { one == other or here != there }
   }
