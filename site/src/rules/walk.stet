@@ -340,6 +340,8 @@ pub fn Walk.advance(edit self, controls: Controls, step: Step) -> List<Event> {
 
   // That beat counts as a tapped one does, and no doorway or fall forgets any.
   claim old @has_arrived or counts_beat(old self, shape, @beats)
+
+  // Unless someone falls, it leaves everyone aboard, and the bottom row as it was.
   claim if not old @has_arrived and @falls.size == (old @falls).size {
     counts_beat(old self, @pyramid, @beats)
       and is_same_floor(old @pyramid, @pyramid)
