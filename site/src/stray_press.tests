@@ -52,3 +52,97 @@ test "“Once more” does nothing half a second after the door opens, and works
   tab.click("Once more")
   expect tab.is_visible("Doorway 1 of 5")
 }
+
+type Hand = mouse | finger | space | enter
+type Ending = ordinary | pleased | disappointed
+
+fn put_down(tab: BrowserTab, hand: Hand, button: Str) {
+  match hand {
+    :mouse => {
+      tab.point_at(button, 20.0, 20.0)
+      tab.pointer_down()
+    }
+    :finger => tab.finger_down(button, 20.0, 20.0)
+    :space | :enter => {
+      tab.focus(button)
+      tab.key_down(hand.name)
+    }
+  }
+}
+
+fn let_go(tab: BrowserTab, hand: Hand) {
+  match hand {
+    :mouse => tab.pointer_up()
+    :finger => tab.finger_up()
+    :space | :enter => {
+      tab.key_repeat(hand.name)
+      tab.key_up(hand.name)
+    }
+  }
+}
+
+// Returns at the moment that the door opens.
+fn open_the_door(ending: Ending) -> BrowserTab {
+  tab = open_blank_tab()
+  tab.add_touch_screen()
+  tab.visit("/")
+  if ending == :ordinary {
+    tab.store(:local, "muted", "true")
+    tab.click("The postie")
+    charge(tab)
+  } else {
+    var expert = begin_day(tab, 8)
+    if ending == :pleased { expert.please() } else { expert.answer_in(:hedge) }
+    follow(tab, edit expert)
+  }
+
+  tab
+}
+
+test "on any last screen, a press counts just if it began after the first second" {
+  set_time_limit(120s)
+  (ending, holder) = each(
+    (Ending.pleased, Hand.mouse),
+    (Ending.pleased, Hand.space),
+    (Ending.disappointed, Hand.finger),
+    (Ending.ordinary, Hand.enter),
+  )
+  tab = open_the_door(ending)
+  (screen, buttons) = (tab.screen(), tab.texts(css("button")))
+  for time in [0ms, 900ms] {
+    wait(time)
+    for button in buttons {
+      for hand in Hand.all {
+        put_down(tab, hand, button)
+        let_go(tab, hand)
+        expect tab.screen() == screen
+      }
+    }
+  }
+
+  // Nor does a press of something else, once they're ready, make the early one count.
+  expect tab.count(css("button[aria-disabled=true]")) == buttons.size
+  put_down(tab, holder, buttons[0])
+  wait(150ms)
+  expect tab.count(css("button[aria-disabled=true]")) == 0
+  tab.press("shift")
+  let_go(tab, holder)
+  expect tab.screen() == screen
+
+  put_down(tab, holder, buttons[0])
+  let_go(tab, holder)
+  expect tab.is_visible("The rehearsal room")
+}
+
+test "each time that the door opens, the buttons wait again" {
+  set_time_limit(120s)
+  tab = set_off()
+  for _ in 0..2 {
+    charge(tab)
+    tab.press_in("Once more", "enter")
+    expect tab.is_visible("The postie beholds")
+    wait(1s)
+    tab.press_in("Once more", "enter")
+    expect tab.is_visible("The rehearsal room")
+  }
+}
