@@ -1,6 +1,8 @@
 // A busy day, played through the page.
 import test_tabs { BrowserTab, css, open_blank_tab, open_tab, role, wait }
-import ./player { begin_day, follow, go_on, hold, marked, scales, set_off, stop_short, tap_keys }
+import ./player {
+  begin_day, choose, follow, go_on, hold, marked, scales, set_off, stop_short, tap_keys,
+}
 import ./rules/caller { Caller }
 import ./rules/expert { Expert }
 
@@ -122,6 +124,7 @@ test "a caller is pleased while the clock still shows the limit" {
     == ["Met: Seven or more aboard", "Met: Answered in time", "Met: Posed as the Leaning Tower"]
   expect text(tab, ".outcome") == "The postie is pleased. Day 8: 1 pleased so far."
   expect choices(tab) == ["Next caller", "Back upstairs"]
+  wait(1s)
   tap_keys(tab, "tab enter s")
   expect text(tab, ".wish") == "Caller 2 wants the Landslide" and tab.count(css(".scale")) == 5
 }
@@ -288,7 +291,7 @@ test "of two tabs that please a caller a frame apart, the first keeps the record
   wait(1s)
   for i, tab in tabs {
     expect tab.has_text(css(".outcome"), "Day {7 + i}: 1 pleased so far.")
-    tab.click("Back upstairs")
+    choose(tab, "Back upstairs")
     expect text(tab, ".day-record") == "Record: 1 pleased on day 7"
   }
 }

@@ -19,3 +19,4 @@ li.earned { color: inherit; font-weight: 700; }
 .outcome strong { display: block; font: 700 1.1rem var(--font-heading); }
 .lost, .sitting-out { color: #6f5d63; }
 .choices { display: flex; flex-wrap: wrap; justify-content: center; gap: 0.6rem; }
+.choices [aria-disabled="true"] { opacity: 0.4; box-shadow: none; cursor: default; }

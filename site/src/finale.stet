@@ -2,17 +2,71 @@
 import icons { Icon }
 import ./art/doorstep { Doorstep }
 import ./game
+import ./input { Finger }
 import ./rules/caller { Caller }
 import ./rules/day { Demand, has_pleased, meets, pleased_so_far }
 import ./rules/verdict { Star, shape_of }
 import ./rules/walk { Walk }
 import ./words
 
+table Choice    | label: Str       | is_primary: Bool {
+  next_caller   | "Next caller"    | true
+  same_day      | "Same day again" | true
+  another_day   | "Another day"    | false
+  next_visitor  | "Next visitor"   | true
+  once_more     | "Once more"      | false
+  back_upstairs | "Back upstairs"  | false
+}
+
+fn choices(walk: Walk) -> List<Choice> {
+  if has_pleased(walk) { return [:next_caller, :back_upstairs] }
+  if walk.caller is not none { return [:same_day, :another_day, :back_upstairs] }
+  if walk.visitor.next() is none { return [:once_more, :back_upstairs] }
+  [:next_visitor, :once_more, :back_upstairs]
+}
+
+fn choose(choice: Choice, walk: Walk) {
+  match choice {
+    :next_caller => game.start_next_call()
+    :same_day | :once_more => game.start_over()
+    :another_day => if walk.caller is some(caller) { game.start_another_day(caller.day) }
+    :next_visitor => if walk.visitor.next() is some(next) { game.start(next) }
+    :back_upstairs => game.go_upstairs()
+  }
+}
+
 pub view Finale(walk: Walk) {
   live shape = shape_of(walk.pyramid)
   live score = walk.score()
 
-  <div class="bill">
+  // The buttons appear under thumbs that are still walking, so they wait for a second.
+  var is_ready = false
+
+  // A click comes as a pointer or Space is let go, and counts only if that went down once they were
+  // ready. One from a key or a screen reader has no pointer, and a `click_count` of 0.
+  var timely = Set<Finger>()
+  var was_pointer_early = false
+
+  task get_ready {
+    await sleep(1s)
+    @is_ready = true
+  }
+
+  fn put_down(take finger: Finger) {
+    if @is_ready { @timely.add(finger) }
+  }
+
+  fn click(choice: Choice, event: PointerEvent) {
+    if @is_ready and (event.click_count == 0 or not @was_pointer_early) { choose(choice, walk) }
+  }
+
+  <div
+    class="bill"
+    on.pointerdown={put_down(:pointer(event.id))}
+    on.pointerup={@was_pointer_early = not @timely.has(:pointer(event.id))}
+    on.keydown={if not event.repeat { put_down(:key(event.code)) }}
+    on.keyup={if event.key == " " and not @timely.has(:key(event.code)) { event.prevent_default() }}
+  >
     <section class="poster">
       <hgroup>
         <p class="overline">"{walk.visitor.title} beholds"</p>
@@ -31,18 +85,15 @@ pub view Finale(walk: Walk) {
         <p class="sitting-out">{words.sitting_out(walk.sitting_out)}</p>
       }
       <div class="choices">
-        if has_pleased(walk) {
-          <button class="primary" on.click={game.start_next_call()}>"Next caller"</button>
-        } else if walk.caller is some(caller) {
-          <button class="primary" on.click={game.start_over()}>"Same day again"</button>
-          <button on.click={game.start_another_day(caller.day)}>"Another day"</button>
-        } else {
-          if walk.visitor.next() is some(next) {
-            <button class="primary" on.click={game.start(next)}>"Next visitor"</button>
-          }
-          <button on.click={game.start_over()}>"Once more"</button>
+        for choice in choices(walk) {
+          <button
+            class.primary={choice.is_primary}
+            aria-disabled={not @is_ready}
+            on.click={click(choice, event)}
+          >
+            {choice.label}
+          </button>
         }
-        <button on.click={game.go_upstairs()}>"Back upstairs"</button>
       </div>
     </section>
     <Doorstep

@@ -25,8 +25,14 @@ pub fn begin_day(tab: BrowserTab, day: DayNumber) -> Expert {
   Expert { walk: first_walk(day) }
 }
 
+// Clicks one of the last screen's buttons, once it's ready.
+pub fn choose(tab: BrowserTab, button: Str) {
+  wait(1s)
+  tab.click(button)
+}
+
 pub fn go_on(tab: BrowserTab, edit expert: Expert) {
-  tab.click("Next caller")
+  choose(tab, "Next caller")
   expert.walk = next_walk(expert.walk) else panic("the expert's caller wasn't pleased")
 }
 
