@@ -1,7 +1,10 @@
 // What the page draws to warn the player, read back and compared with the rules.
-import test_tabs { BrowserTab, becomes_true, css, wait }
+import test_tabs { BrowserTab, becomes_true, css, open_tab, wait }
 import ./art/camera { path_of }
-import ./player { carried, hold, marked, scales, set_off, stop_short, tap_keys, walk_to }
+import ./player {
+  begin_day, begin_walk, carried, follow, hold, marked, play, scales, set_off, stop_short, tap_keys,
+  walk_to,
+}
 import ./rules/acrobats { Acrobat }
 import ./rules/bodies { Stance }
 import ./rules/house { Room }
@@ -167,6 +170,27 @@ test "the outline shows what's in the way, and the hall has none" {
 
   expect tab.count(css(".guide")) == 0 and tab.is_visible("Nearly there")
   expect tab.texts(css(".hint")) == ["Strike a pose, and walk up to the door."]
+}
+
+test "at either wall of the front hall, nobody has a ✕ or looks worried, and all ten get the door" {
+  set_time_limit(120s)
+  (wall, is_busy) = each(("right", false), ("left", false), ("right", true), ("left", true))
+  tab = open_tab("/")
+  var expert = if is_busy { begin_day(tab, 8) } else { begin_walk(tab, :postie) }
+  expert.reach(:hall)
+  expert.line_up(4, "", 0.0)
+  follow(tab, edit expert)
+  play(tab, "{wall}*40 up*40", () => {
+    expect marked(tab, "misfit") == [] and looking(tab, "worried") == []
+  })
+
+  expect tab.has_text(css(".tally"), "10 of 10 aboard")
+}
+
+test "at the right wall of the rehearsal room, Magda has a ✕ and looks worried" {
+  tab = set_off()
+  hold(tab, "right", 2s)
+  expect marked(tab, "misfit").has("magda") and looking(tab, "worried").has("magda")
 }
 
 test "the commentary tells of a bump, a clear doorway and giving way" {

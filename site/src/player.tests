@@ -5,7 +5,8 @@ import ./rules/caller { DayNumber }
 import ./rules/day { first_walk, next_walk }
 import ./rules/expert { Expert }
 import ./rules/gait { Controls }
-import ./rules/walk { Move }
+import ./rules/visitors { Visitor }
+import ./rules/walk { Move, Walk }
 
 // Opens the page, and sets off to answer a visitor. The sound is off, since the simulated browser
 // has none, and is much quicker than Chromium.
@@ -23,6 +24,14 @@ pub fn begin_day(tab: BrowserTab, day: DayNumber) -> Expert {
   tab.type("Day", "{day}")
   tab.click("Begin the day")
   Expert { walk: first_walk(day) }
+}
+
+// The same, for an ordinary walk.
+pub fn begin_walk(tab: BrowserTab, visitor: Visitor) -> Expert {
+  tab.store(:local, "muted", "true")
+  tab.set_frame_rate(20)
+  tab.click(visitor.title)
+  Expert { walk: Walk(visitor) }
 }
 
 // Clicks one of the last screen's buttons, once it's ready.
