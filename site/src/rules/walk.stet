@@ -429,6 +429,17 @@ fn Walk.meet_wall(edit self) -> Event? {
     }
   }
 
+  // No mark is a false alarm, in any room. Whoever has one at the far wall is knocked off, unless
+  // the whole bottom row has one and they bounce.
+  claim if (old self).gait.distance >= (old self).wall() {
+    marked = (old self).misfits()
+    if result == Event.bumped {
+      every one, place in @pyramid.places { place.row > 0 or marked.has(one) }
+    } else {
+      every one in marked { not @pyramid.places.has(one) }
+    }
+  }
+
   if @room() == :hall {
     @has_arrived = @gait.distance >= @wall() - clearance
     return if @has_arrived { :arrived } else { none }
