@@ -189,8 +189,12 @@ pub fn Walk.scales(self) -> List<Load> {
   bottom_row(@loads())
 }
 
-// Those who would be knocked off if the doorway were here.
-pub fn Walk.misfits(self) -> List<Acrobat> { misfits(@pyramid, @gait.stance, @room().doorway()) }
+// Those who wouldn't fit if the doorway were here. Nobody has to fit the front door.
+pub fn Walk.misfits(self) -> List<Acrobat> {
+  claim @room() != :hall or result.is_empty()
+
+  if @room() == :hall { [] } else { misfits(@pyramid, @gait.stance, @room().doorway()) }
+}
 
 spec fn is_same_shape(a: Pyramid, b: Pyramid) -> Bool {
   every one: Acrobat { a.places.get(one) == b.places.get(one) }
