@@ -1,5 +1,5 @@
-import test_tabs { css, wait }
-import ./player { hold, reach_the_hall, set_off, spot, walk_to }
+import test_tabs { BoundingBox, BrowserTab, css, open_tab, wait }
+import ./player { begin_day, follow, hold, reach_the_hall, set_off, spot, walk_to }
 import ./rules/acrobats { Acrobat }
 
 with test_tabs
@@ -80,4 +80,80 @@ test "a patient visitor is judged by their own clock, and is the one who rings o
   expect tab.texts(css(".earned")) == ["Won: Answered in time"]
   tab.click("Once more")
   expect tab.is_visible("Doorway 1 of 7") and tab.count(css(".down")) == 0
+}
+
+fn is_within(box: BoundingBox, frame: BoundingBox, margin: F64 = 0.0) -> Bool {
+  // Scrolling stops at whole pixels.
+  slack = 0.5 - margin
+  box.x >= frame.x - slack
+    and box.y >= frame.y - slack
+    and box.x + box.width <= frame.x + frame.width + slack
+    and box.y + box.height <= frame.y + frame.height + slack
+}
+
+// Whether a part of the poster is wholly inside its border, and inside all else that it's in.
+fn is_in_sight(tab: BrowserTab, part: Str) -> Bool {
+  box = tab.bounding_box(css(part))
+  is_within(box, tab.bounding_box(css(".poster")), margin: 12.0)
+    and tab.bounding_boxes(css("main:has({part}), main :has({part})"))
+      .all(frame => is_within(box, frame))
+}
+
+fn is_troupe_in_sight(tab: BrowserTab) -> Bool {
+  frames = tab.bounding_boxes(css("main, svg.doorstep"))
+  poster = tab.bounding_box(css(".poster"))
+  tab.bounding_boxes(css(".rider")).all(rider => {
+    rider.height > 15.0
+      and frames.all(frame => is_within(rider, frame))
+      and not rider.overlaps(poster)
+  })
+}
+
+// Turns the wheel over the poster, to bring each of these parts into sight in turn, and back again.
+fn can_reach(tab: BrowserTab, parts: [Str]) -> Bool {
+  var over = "h1", is_reached = true
+  for part in parts {
+    for _ in 0..30 {
+      if is_in_sight(tab, part) { break }
+      tab.scroll_by(css(over), 0.0, 20.0)
+    }
+
+    is_reached = is_reached and is_in_sight(tab, part)
+  }
+
+  tab.scroll_by(css(over), 0.0, -2000.0)
+  is_reached
+}
+
+const first_button = ".choices > :first-child"
+const last_button = ".choices > :last-child"
+const sentence = ".outcome strong"
+
+test "on a small phone, a caller's verdict, the way on and the troupe are in sight" {
+  set_time_limit(120s)
+  (is_pleased, said, way_on, further) = each(
+    (true, "The postie is pleased.", "Next caller", ["blockquote", last_button]),
+    (
+      false,
+      "The postie is disappointed, and the day is over.",
+      "Same day again",
+      ["blockquote", ".lost"],
+    ),
+  )
+  tab = open_tab("/")
+  var expert = begin_day(tab, 8)
+  if not is_pleased {
+    expert.line_up(5, "", -30.0)
+    expert.walk_on()
+  }
+
+  expert.please()
+  follow(tab, edit expert)
+  expect tab.count(css(".rider")) == if is_pleased { 10 } else { 6 }
+  expect tab.texts(css("{sentence}, {first_button}")) == [said, way_on]
+  for (width, height) in [(320, 568), (375, 553), (568, 320), (844, 390)] {
+    tab.resize(width, height)
+    expect is_in_sight(tab, sentence) and is_in_sight(tab, first_button) and is_troupe_in_sight(tab)
+    expect can_reach(tab, further)
+  }
 }
