@@ -1,5 +1,5 @@
 import test_tabs { BoundingBox, BrowserTab, css, open_tab, wait }
-import ./player { begin_day, follow, hold, reach_the_hall, set_off, spot, walk_to }
+import ./player { begin_day, follow, go_on, hold, reach_the_hall, set_off, spot, walk_to, windows }
 import ./rules/acrobats { Acrobat }
 
 with test_tabs
@@ -156,4 +156,65 @@ test "on a small phone, a caller's verdict, the way on and the troupe are in sig
     expect is_in_sight(tab, sentence) and is_in_sight(tab, first_button) and is_troupe_in_sight(tab)
     expect can_reach(tab, further)
   }
+}
+
+// The windows that hide the first button, a caller's verdict or the troupe, or in which some other
+// part of the poster can't be scrolled wholly into sight.
+fn cramped(tab: BrowserTab) -> List<(Int, Int)> {
+  (at_once, further) = (
+    [first_button, sentence].filter(part => tab.count(css(part)) > 0),
+    ["hgroup", "blockquote", "ul", ".lost", ".sitting-out", ".outcome", ".choices"].filter(
+      part => tab.count(css(part)) > 0
+    ),
+  )
+
+  var found = List<(Int, Int)>()
+  for (width, height) in windows {
+    tab.resize(width, height)
+    is_plain = at_once.all(part => is_in_sight(tab, part)) and is_troupe_in_sight(tab)
+    if not (is_plain and can_reach(tab, further)) { found.push((width, height)) }
+  }
+
+  found
+}
+
+test "in any window, the way on is in sight after the longest walk, with nine left behind" {
+  set_time_limit(240s)
+  tab = set_off(visitor: "The impresario")
+  tab.set_frame_rate(20)
+  hold(tab, "up", 34s)
+  expect tab.is_visible("Your best yet") and tab.count(css(".rider")) == 1
+  expect cramped(tab) == []
+}
+
+test "so is the verdict of the caller with the longest name, whoever fell or sat out" {
+  set_time_limit(240s)
+  is_pleased = each(true, false)
+  tab = open_tab("/")
+  var expert = begin_day(tab, 7)
+  for number in 1..=2 {
+    if number == 2 {
+      if is_pleased { expert.line_up(4, "", 0.0) } else { expert.line_up(3, "d", -20.0) }
+      expert.walk_on()
+    }
+
+    expert.please()
+    follow(tab, edit expert)
+    go_on(tab, edit expert)
+  }
+
+  if is_pleased {
+    expert.line_up(5, "", 20.0)
+    expert.walk_on()
+    expert.please()
+    follow(tab, edit expert)
+  } else {
+    hold(tab, "up", 25s)
+  }
+
+  expect tab.has_text(
+    css(sentence),
+    if is_pleased { "impresario is pleased" } else { "impresario is disappointed" },
+  )
+  expect tab.count(css(".lost, .sitting-out")) == 2 and cramped(tab) == []
 }

@@ -8,6 +8,13 @@ import ./rules/gait { Controls }
 import ./rules/visitors { Visitor }
 import ./rules/walk { Move, Walk }
 
+// Phones, upright and on their sides, tablets, and windows from tall to wide.
+pub const windows = [
+  (320, 568), (375, 553), (390, 664), (412, 839), (568, 320), (667, 331), (844, 390), (600, 600),
+  (683, 650), (750, 600), (760, 600), (768, 954), (900, 800), (960, 500), (1024, 698), (1280, 1000),
+  (1920, 950),
+]
+
 // Opens the page, and sets off to answer a visitor. The sound is off, since the simulated browser
 // has none, and is much quicker than Chromium.
 pub fn set_off(visitor: Str = "The postie") -> BrowserTab {

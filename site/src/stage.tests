@@ -2,6 +2,7 @@
 import test_tabs { BoundingBox, BrowserTab, css, open_tab, wait }
 import ./player {
   begin_day, follow, go_on, hold, marked, pile_up, play, set_off, stop_short, tap_keys, walk_to,
+  windows,
 }
 import ./rules/visitors { Visitor }
 
@@ -109,13 +110,6 @@ test "in half of a laptop's screen, the commentary doesn't hide the ✕ that it 
   expect tab.is_visible("Anyone marked ✕ won’t fit through.")
   expect not tab.bounding_box(css(".commentary p")).overlaps(tab.bounding_box(css(".misfit")))
 }
-
-// Phones, upright and on their sides, tablets, and windows from tall to wide.
-const windows = [
-  (320, 568), (375, 553), (390, 664), (412, 839), (568, 320), (667, 331), (844, 390), (600, 600),
-  (683, 650), (750, 600), (760, 600), (768, 954), (900, 800), (1024, 698), (1280, 1000),
-  (1920, 950),
-]
 
 // The windows in which something lies over a ✕, a dial or a scale.
 fn cluttered(tab: BrowserTab) -> List<(Int, Int)> {
