@@ -68,22 +68,25 @@ pub view Finale(walk: Walk) {
     on.keyup={if event.key == " " and not @timely.has(:key(event.code)) { event.prevent_default() }}
   >
     <section class="poster">
-      <hgroup>
-        <p class="overline">"{walk.visitor.title} beholds"</p>
-        <h1 tabindex="-1" autofocus>{@shape.title}</h1>
-        <p class="tally">"{@score.aboard} of 10 aboard, in {words.clock(@score.ms)}"</p>
-        if game.is_new_best { <p class="overline">"Your best yet"</p> }
-      </hgroup>
-      <blockquote>"“{words.greeting_for(walk)} {words.review(@shape)}”"</blockquote>
-      if walk.caller is some(caller) {
-        <Demands walk={walk} caller={caller}/>
-      } else {
-        <Stars walk={walk}/>
-      }
-      if not walk.falls.is_empty() { <p class="lost">{words.left_behind(walk.falls)}</p> }
-      if not walk.sitting_out.is_empty() {
-        <p class="sitting-out">{words.sitting_out(walk.sitting_out)}</p>
-      }
+      <div class="story">
+        <hgroup>
+          <p class="overline">"{walk.visitor.title} beholds"</p>
+          <h1 tabindex="-1" autofocus>{@shape.title}</h1>
+          <p class="tally">"{@score.aboard} of 10 aboard, in {words.clock(@score.ms)}"</p>
+          if game.is_new_best { <p class="overline">"Your best yet"</p> }
+        </hgroup>
+        <blockquote>"“{words.greeting_for(walk)} {words.review(@shape)}”"</blockquote>
+        if walk.caller is some(caller) {
+          <Demands walk={walk} caller={caller}/>
+        } else {
+          <Stars walk={walk}/>
+        }
+        if not walk.falls.is_empty() { <p class="lost">{words.left_behind(walk.falls)}</p> }
+        if not walk.sitting_out.is_empty() {
+          <p class="sitting-out">{words.sitting_out(walk.sitting_out)}</p>
+        }
+      </div>
+      if walk.caller is some(caller) { <Outcome walk={walk} caller={caller}/> }
       <div class="choices">
         for choice in choices(walk) {
           <button
@@ -132,6 +135,9 @@ view Demands(walk: Walk, caller: Caller) {
       </li>
     }
   </ul>
+}
+
+view Outcome(walk: Walk, caller: Caller) {
   <p class="outcome">
     <strong>
       if has_pleased(walk) {

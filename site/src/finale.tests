@@ -109,19 +109,19 @@ fn is_troupe_in_sight(tab: BrowserTab) -> Bool {
   })
 }
 
-// Turns the wheel over the poster, to bring each of these parts into sight in turn, and back again.
+// Turns the wheel over the story, to bring each of these parts into sight in turn, and back again.
 fn can_reach(tab: BrowserTab, parts: [Str]) -> Bool {
-  var over = "h1", is_reached = true
+  var is_reached = true
   for part in parts {
     for _ in 0..30 {
       if is_in_sight(tab, part) { break }
-      tab.scroll_by(css(over), 0.0, 20.0)
+      tab.scroll_by(css(".story"), 0.0, 20.0)
     }
 
     is_reached = is_reached and is_in_sight(tab, part)
   }
 
-  tab.scroll_by(css(over), 0.0, -2000.0)
+  tab.scroll_by(css(".story"), 0.0, -2000.0)
   is_reached
 }
 
