@@ -1,8 +1,8 @@
 // What's in front of what, so that the player can always see the troupe and its marks.
 import test_tabs { BoundingBox, BrowserTab, css, open_tab, wait }
 import ./player {
-  begin_day, follow, go_on, hold, marked, pile_up, play, set_off, stop_short, tap_keys, walk_to,
-  windows,
+  begin_day, begin_walk, follow, go_on, hold, marked, pile_up, play, set_off, stop_short, tap_keys,
+  walk_to, windows,
 }
 import ./rules/visitors { Visitor }
 
@@ -235,4 +235,37 @@ test "in any window, a busy day's signs leave room for a pile of news" {
   play(tab, pile_up, () => {})
   expect tab.count(css(".news span")) == 4 and tab.count(css(".urgent")) == 1
   expect crowded(tab) == [] and cluttered(tab) == []
+}
+
+// Whether the commentary is clear of every ✕ and scale in a window of this size.
+fn is_clear(tab: BrowserTab, width: Int, height: Int) -> Bool {
+  tab.resize(width, height)
+  covers = tab.bounding_boxes(css(".commentary p"))
+  tab.bounding_boxes(css(".misfit, .scale")).all(mark => not covers.any(it => it.overlaps(mark)))
+}
+
+test "on the stairs, the warning covers no scale or ✕, whether they walk or stop on a step" {
+  set_time_limit(240s)
+  tab = open_tab("/")
+  var expert = begin_walk(tab, :postie)
+  expert.reach(:stairs)
+  follow(tab, edit expert)
+  play(tab, "s w *6 a a a a", () => {})
+  play(tab, "up*40 *15", () => {
+    expect tab.is_visible("Sven and Pip are trembling! Crouch to share the load.")
+    expect is_clear(tab, 320, 568) and is_clear(tab, 375, 553) and is_clear(tab, 960, 500)
+  })
+}
+
+test "on the stairs, the news of who didn't fit the landing's doorway covers no scale" {
+  set_time_limit(240s)
+  tab = open_tab("/")
+  var expert = begin_walk(tab, :postie)
+  expert.reach(:landing)
+  expert.line_up(4, "", -60.0)
+  expert.walk_on()
+  follow(tab, edit expert)
+  play(tab, "up*54", () => {
+    expect tab.is_visible("Tiny, Sven, Lola, Remy and Pip didn’t fit.") and is_clear(tab, 320, 568)
+  })
 }
