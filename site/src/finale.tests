@@ -1,5 +1,5 @@
-import test_tabs { BoundingBox, BrowserTab, css, open_tab, wait }
-import ./player { begin_day, follow, go_on, hold, reach_the_hall, set_off, spot, walk_to, windows }
+import test_tabs { BrowserTab, css, open_tab, wait }
+import ./player { begin_day, follow, go_on, hold, is_within, reach_the_hall, set_off, spot, walk_to, windows }
 import ./rules/acrobats { Acrobat }
 
 with test_tabs
@@ -80,15 +80,6 @@ test "a patient visitor is judged by their own clock, and is the one who rings o
   expect tab.texts(css(".earned")) == ["Won: Answered in time"]
   tab.click("Once more")
   expect tab.is_visible("Doorway 1 of 7") and tab.count(css(".down")) == 0
-}
-
-fn is_within(box: BoundingBox, frame: BoundingBox, margin: F64 = 0.0) -> Bool {
-  // Scrolling stops at whole pixels.
-  slack = 0.5 - margin
-  box.x >= frame.x - slack
-    and box.y >= frame.y - slack
-    and box.x + box.width <= frame.x + frame.width + slack
-    and box.y + box.height <= frame.y + frame.height + slack
 }
 
 // Whether a part of the poster is wholly inside its border, and inside all else that it's in.

@@ -1,5 +1,5 @@
 // What the page tests share: a player's hands and eyes.
-import test_tabs { BrowserTab, becomes_true, css, open_tab, wait }
+import test_tabs { BoundingBox, BrowserTab, becomes_true, css, open_tab, wait }
 import ./rules/acrobats { Acrobat }
 import ./rules/caller { DayNumber }
 import ./rules/day { first_walk, next_walk }
@@ -14,6 +14,15 @@ pub const windows = [
   (683, 650), (750, 600), (760, 600), (768, 954), (900, 800), (960, 500), (1024, 698), (1280, 1000),
   (1920, 950),
 ]
+
+pub fn is_within(box: BoundingBox, frame: BoundingBox, margin: F64 = 0.0) -> Bool {
+  // Boxes are measured in fractions of a pixel, and drawn in whole ones.
+  slack = 0.5 - margin
+  box.x >= frame.x - slack
+    and box.y >= frame.y - slack
+    and box.x + box.width <= frame.x + frame.width + slack
+    and box.y + box.height <= frame.y + frame.height + slack
+}
 
 // Opens the page, and sets off to answer a visitor. The sound is off, since the simulated browser
 // has none, and is much quicker than Chromium.

@@ -1,9 +1,10 @@
 // What's in front of what, so that the player can always see the troupe and its marks.
 import test_tabs { BoundingBox, BrowserTab, css, open_tab, wait }
 import ./player {
-  begin_day, begin_walk, follow, go_on, hold, marked, pile_up, play, set_off, stop_short, tap_keys,
-  walk_to, windows,
+  begin_day, begin_walk, follow, go_on, hold, is_within, marked, pile_up, play, set_off, stop_short,
+  tap_keys, walk_to, windows,
 }
+import ./rules/house { Room }
 import ./rules/visitors { Visitor }
 
 with test_tabs
@@ -151,6 +152,43 @@ fn room_for_marks(tab: BrowserTab) -> BoundingBox {
     y: y - 415.0 * unit,
     width: 660.0 * unit,
     height: 451.0 * unit,
+  }
+}
+
+// This is why what's clear of that room in one frame is clear of the marks in every frame.
+test "at every step through the house, the marks and the scales keep to that room" {
+  set_time_limit(240s)
+  tab = open_tab("/")
+  var expert = begin_walk(tab, :postie)
+  (start, script, end) = each(
+    (Room.studio, "up*360", "The front hall"),
+    (Room.stairs, "w *6 up*8 w *6 up*30 down*20", "The stairs"),
+  )
+  expert.reach(start)
+  follow(tab, edit expert)
+  room = room_for_marks(tab)
+  play(tab, script, () => {
+    marks = tab.bounding_boxes(css(".misfit, .countdown, .scale"))
+    expect marks.filter(mark => not is_within(mark, room)) == []
+  })
+
+  expect tab.is_visible(end)
+}
+
+test "in any window, the longest warning covers nothing, wherever the troupe might be" {
+  set_time_limit(120s)
+  tab = set_off()
+
+  // No more than five trembled at once in a search of 30,000 walks.
+  play(
+    tab,
+    "a a a a d d a a *45 d a a *65 d d d up*8 w left*6 up*28 w right*6 *20 a a a *45 a a a a",
+    () => {},
+  )
+  expect tab.has_text(css(".urgent"), "Bruno, Magda, Yuki, Lola and Remy are trembling!")
+  for (width, height) in windows {
+    tab.resize(width, height)
+    expect not tab.bounding_box(css(".urgent")).overlaps(room_for_marks(tab))
   }
 }
 
