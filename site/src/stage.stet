@@ -22,7 +22,6 @@ pub view Stage(walk: Walk, children: view(), has_scales: Bool = false) {
   live camera = Camera.following(@route, walk.gait.distance)
   live falls = walk.falls.sorted_by(fall => -distance_of(fall, walk.elapsed_ms))
   live ahead = @falls.count(fall => distance_of(fall, walk.elapsed_ms) > walk.gait.distance)
-  live jolt = "translate(0 {@camera.jolt.to_fixed(1)})"
   here = walk.rooms_passed
 
   // Things are painted from the furthest to the nearest.
@@ -41,7 +40,7 @@ pub view Stage(walk: Walk, children: view(), has_scales: Bool = false) {
     for fall in @falls[..@ahead] key fall.acrobat {
       <Tumble fall={fall} now_ms={walk.elapsed_ms} camera={@camera} route={@route}/>
     }
-    <g transform={@jolt}>children()</g>
+    <g transform="translate(0 {@camera.jolt.to_fixed(1)})">children()</g>
     // This fades from when it's first drawn, so it stays even once it's behind the camera.
     if here > 0 {
       <g key={here} class="passed room-{behind.name}">
@@ -52,7 +51,8 @@ pub view Stage(walk: Walk, children: view(), has_scales: Bool = false) {
       <Tumble fall={fall} now_ms={walk.elapsed_ms} camera={@camera} route={@route}/>
     }
     // The troupe can be steered behind anyone who has fallen, so the scales come last of all.
-    if has_scales { <g transform={@jolt}><Scales walk={walk}/></g> }
+    // They don't take the stairs' jolt, which would carry them under the commentary.
+    if has_scales { <g><Scales walk={walk}/></g> }
   </svg>
 }
 

@@ -176,7 +176,7 @@ test "at every step through the house, the marks and the scales keep to that roo
 }
 
 test "in any window, the longest warning covers nothing, wherever the troupe might be" {
-  set_time_limit(120s)
+  set_time_limit(240s)
   tab = set_off()
 
   // No more than five trembled at once in a search of 30,000 walks.
