@@ -1,6 +1,8 @@
 // What the sign tells the player to do about the next doorway.
-import test_tabs { BrowserTab, becomes_true, css, wait }
-import ./player { hold, marked, play, set_off, stop_short, walk_to }
+import test_tabs { BrowserTab, becomes_true, css, open_tab, wait }
+import ./player {
+  begin_day, begin_walk, follow, hold, marked, play, scales, set_off, stop_short, tap_keys, walk_to,
+}
 
 with test_tabs
 
@@ -53,4 +55,33 @@ test "while only the sway marks someone, the sign says to hold steady" {
   tab.key_up("right")
   wait(2s)
   expect hint(tab) == "That fits. Walk on!"
+}
+
+test "the linen room tells six rows to crouch, and five that lean too far to tidy up" {
+  set_time_limit(120s)
+  tab = open_tab("/")
+  var expert = begin_walk(tab, :postie)
+  expert.reach(:linen_room)
+  follow(tab, edit expert)
+  expect hint(tab) == "Too wide! Get walking, then stop short to stack higher."
+  for _ in 0..3 { stop_short(tab) }
+
+  expect scales(tab) == [443, 247] and hint(tab) == "Too tall! Crouch to five rows."
+  tab.press("s")
+  expect scales(tab) == [220, 305, 165] and hint(tab) == "That shape fits. Steer left."
+  tap_keys(tab, "a a a")
+  expect scales(tab) == [298, 305, 87] and hint(tab) == "Too wide! Five tidy rows would fit."
+  tab.press("e")
+  expect hint(tab).starts_with("That shape fits.")
+}
+
+test "on a busy day, the linen room still leaves six rows to find their own shape" {
+  set_time_limit(120s)
+  tab = open_tab("/")
+  var expert = begin_day(tab, 1)
+  expert.reach(:linen_room)
+  follow(tab, edit expert)
+  for _ in 0..3 { stop_short(tab) }
+
+  expect scales(tab) == [443, 247] and hint(tab) == "Find a shape that fits."
 }

@@ -89,6 +89,7 @@ pub fn Expert.take_room(edit self) {
 }
 
 pub fn Expert.reach(edit self, room: Room) {
+  expect @walk.route().has(room)
   while @walk.room() != room { @take_room() }
 }
 
