@@ -443,6 +443,10 @@ fn true_advice(walk: Walk, spots: [F64]) -> List<Text> {
 
   hint = if room == :music_room and walk.pyramid.aboard().size <= 9 {
     "Keep the bottom row left of the piano."
+  } else if room == :linen_room and walk.pyramid.height() == 6 {
+    "Too tall! Crouch to five rows."
+  } else if room == :linen_room and walk.pyramid.height() == 5 {
+    "Too wide! Five tidy rows would fit."
   } else {
     room.hint
   }
@@ -452,11 +456,15 @@ fn true_advice(walk: Walk, spots: [F64]) -> List<Text> {
   if spots.size >= 6 { [steer] } else { [steer, hint] }
 }
 
-// Reads the sign as this shape sways across a room and back.
-fn check_advice(pyramid: Pyramid, room: Room) {
+fn walk_in(room: Room, pyramid: Pyramid) -> Walk {
   visitor = if Visitor.neighbor.route().has(room) { Visitor.neighbor } else { :impresario }
   rooms_passed = visitor.route().find(room) else panic("no route has that room")
-  var walk = walk_with(pyramid, visitor: visitor, rooms_passed: rooms_passed)
+  walk_with(pyramid, visitor: visitor, rooms_passed: rooms_passed)
+}
+
+// Reads the sign as this shape sways across a room and back.
+fn check_advice(pyramid: Pyramid, room: Room) {
+  var walk = walk_in(room, pyramid)
   (spots, leeway) = (spots_that_fit(walk), Leeway(pyramid, room.doorway()))
   for steer in List.filled(12, -1) + List.filled(24, 1) {
     expect true_advice(walk, spots).has(words.advice(walk, leeway))
@@ -485,6 +493,50 @@ test "the sign tells the truth whoever has fallen" (moves: List<loads.Move>, roo
   set_time_limit(120s)
   pyramid = loads.after(moves)
   if not pyramid.places.is_empty() { check_advice(pyramid, room) }
+}
+
+// Does just what the sign says until the shape fits. That has to change the shape each time, and
+// never build the six rows that nobody can bear.
+fn obey_the_sign(take pyramid: Pyramid) {
+  room = Room.linen_room
+  for _ in 0..6 {
+    said = words.advice(walk_in(room, pyramid), Leeway(pyramid, room.doorway())).lower_ascii()
+    if said.starts_with("that") { return }
+
+    before = copy pyramid
+    if said.contains("stack higher") {
+      pyramid.stack_higher()
+    } else if said.contains("crouch") {
+      pyramid.crouch()
+    } else {
+      expect said.contains("five tidy rows")
+      pyramid = Pyramid.stacked(pyramid.aboard(), 5)
+    }
+
+    expect pyramid.places != before.places and pyramid.height() < 6
+  }
+
+  panic("the sign never led to a shape that fits")
+}
+
+test "obeying the linen room's sign leads from any shape to one that fits" {
+  set_time_limit(120s)
+  count = each(1..=10)
+  for height in (if count == 10 { 2 } else { 1 })..=min(count, 6) {
+    for side in Side.all {
+      var pyramid = Pyramid.stacked(Acrobat.all[..count], height)
+      obey_the_sign(pyramid)
+      for _ in 0..8 {
+        if pyramid.lean(side) { obey_the_sign(pyramid) }
+      }
+    }
+  }
+}
+
+test "and it does so whoever has fallen" (moves: List<loads.Move>) {
+  set_time_limit(120s)
+  pyramid = loads.after(moves)
+  if not pyramid.places.is_empty() { obey_the_sign(pyramid) }
 }
 
 fn in_the_music_room(troupe: [Acrobat], height: Int) -> Walk {
