@@ -85,11 +85,12 @@ fn hint(walk: Walk) -> Str {
     return if walk.room() == :hall { pose.recipe } else { "Find a shape that fits." }
   }
 
-  if walk.room() == :music_room and walk.pyramid.places.size < 10 {
-    return "Keep the bottom row left of the piano."
+  match (walk.room(), walk.pyramid.height()) {
+    (:linen_room, 6) => "Too tall! Crouch to five rows."
+    (:linen_room, 5) => "Too wide! Five tidy rows would fit."
+    (:music_room, _) if walk.pyramid.places.size < 10 => "Keep the bottom row left of the piano."
+    else => walk.room().hint
   }
-
-  walk.room().hint
 }
 
 // `leeway` is that of the walk's shape and its next doorway.
