@@ -56,6 +56,10 @@ pub view Finale(walk: Walk) {
     if @is_ready { @timely.add(finger) }
   }
 
+  fn ignore_early_space(event: KeyEvent) {
+    if event.key == " " and not @timely.has(:key(event.code)) { event.prevent_default() }
+  }
+
   fn click(choice: Choice, event: PointerEvent) {
     if @is_ready and (event.click_count == 0 or not @was_pointer_early) { choose(choice, walk) }
   }
@@ -64,8 +68,11 @@ pub view Finale(walk: Walk) {
     class="bill"
     on.pointerdown={put_down(:pointer(event.id))}
     on.pointerup={@was_pointer_early = not @timely.has(:pointer(event.id))}
-    on.keydown={if not event.repeat { put_down(:key(event.code)) }}
-    on.keyup={if event.key == " " and not @timely.has(:key(event.code)) { event.prevent_default() }}
+    on.keydown={
+      if not event.repeat { put_down(:key(event.code)) }
+      ignore_early_space(event)
+    }
+    on.keyup={ignore_early_space(event)}
   >
     <section class="poster">
       <div class="story">

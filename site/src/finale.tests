@@ -1,5 +1,7 @@
 import test_tabs { BrowserTab, css, open_tab, wait }
-import ./player { begin_day, follow, go_on, hold, is_within, reach_the_hall, set_off, spot, walk_to, windows }
+import ./player {
+  begin_day, follow, go_on, hold, is_within, reach_the_hall, set_off, spot, walk_to, windows,
+}
 import ./rules/acrobats { Acrobat }
 
 with test_tabs

@@ -128,6 +128,7 @@ test "on any last screen, a press counts just if it began after the first second
   tab.press("shift")
   let_go(tab, holder)
   expect tab.screen() == screen
+  if holder == :space { expect tab.count(css("button:active")) == 0 }
 
   put_down(tab, holder, buttons[0])
   let_go(tab, holder)
