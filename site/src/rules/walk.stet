@@ -427,7 +427,7 @@ fn Walk.meet_wall(edit self) -> Event? {
   claim if @rooms_passed == old @rooms_passed {
     identical(@pyramid, old @pyramid)
   } else {
-    caught = (old self).misfits()
+    caught = misfits(old @pyramid, @gait.stance, (old self).room().doorway())
     every one: Acrobat {
       @pyramid.places.has(one) == ((old @pyramid).places.has(one) and not caught.has(one))
     }
