@@ -433,14 +433,14 @@ fn Walk.meet_wall(edit self) -> Event? {
     }
   }
 
-  // No mark is a false alarm, in any room. Whoever has one at the far wall is knocked off, unless
-  // the whole bottom row has one and they bounce.
+  // No mark is a false alarm, in any room. Just those who have one at the far wall are knocked off,
+  // unless the whole bottom row has one and they bounce.
   claim if (old self).gait.distance >= (old self).wall() {
     marked = (old self).misfits()
     if result == Event.bumped {
       every one, place in @pyramid.places { place.row > 0 or marked.has(one) }
     } else {
-      every one in marked { not @pyramid.places.has(one) }
+      every one, _ in (old @pyramid).places { @pyramid.places.has(one) == not marked.has(one) }
     }
   }
 
