@@ -1,5 +1,6 @@
 #!/usr/bin/env python3
-"""Drives the built page in Chromium, for what a page test can't do. That has no ears, and a US keyboard."""
+"""Drives the built page in Chromium, for what a page test can't do. That has no ears, a US keyboard,
+and no eye for color or motion."""
 import fcntl, functools, http.server, json, os, shutil, signal, subprocess, tempfile, threading
 
 # The page gets a frame only when it's given one, so nothing here depends on the machine's speed.
@@ -56,9 +57,13 @@ class Page:
         assert "exceptionDetails" not in answer, answer
         return answer["result"].get("value")
 
-    def set_off(self):
+    def open(self):
         self.send("Page.navigate", url=address)
         self.receive(lambda message: message.get("method") == "Page.loadEventFired")
+        while not self.ask("run(1).then(() => all('.ticket').length)"):
+            pass
+
+    def set_off(self):
         while not self.ask("all('.ticket')[0]?.click(), run(2).then(() => all('.pad').length)"):
             pass
 
@@ -74,6 +79,7 @@ def expect(found, wanted, what):
 
 
 def test_the_key_marked_with_a_letter(page):
+    page.set_off()
     for keyboard, key, code, held in [
         ("French", "a", "KeyQ", ["Lean left"]), ("French", "q", "KeyA", ["Lean left"]),
         ("French", "w", "KeyZ", ["Stop short"]), ("Russian", "ф", "KeyA", ["Lean left"]),
@@ -86,6 +92,7 @@ def test_the_key_marked_with_a_letter(page):
 
 
 def test_any_key_in_any_position(page):
+    page.set_off()
     shown = dict(page.ask("all('.shape button').map(b => [b.querySelector('.key').textContent, b.ariaLabel])"))
     expect(sorted(shown), list("ADESW"), "the buttons' letters")
     for position in "WASDEQZ":
@@ -100,6 +107,7 @@ def test_any_key_in_any_position(page):
 
 
 def test_two_keys_for_one_button(page):
+    page.set_off()
     page.key("keyDown", "a", "KeyQ")
     page.key("keyDown", "q", "KeyA")
     expect(page.key("keyUp", "Q", "KeyA"), ["Lean left"], "one of two keys, let go")
@@ -111,11 +119,37 @@ def test_the_bell_sounds_during_news(page):
         page.ask(f"run(({ms} - (60000 - all('progress')[0].value)) / 50)")
         return page.ask("[all('.commentary')[0].textContent.trim(), notes]")
 
+    page.set_off()
     run_until(11_800)
     page.key("keyDown", "ArrowUp", "ArrowUp")
     said, notes = run_until(14_950)
     expect(said, "Tiny didn’t fit.", "before the bell")
     expect(run_until(15_000), [said, notes + 2], "the bell's two notes")
+
+
+def test_reduced_motion_only_stills_the_first_screen(page):
+    def look(motion):
+        page.send("Emulation.setEmulatedMedia", features=[dict(name="prefers-reduced-motion", value=motion)])
+        moving = page.ask("all('.wobble, .chime').map(part => part.getAnimations().length)")
+        form = page.ask("""all('.busy-day, .busy-day *').map(part => {
+          part.getAnimations().forEach(transition => transition.finish());
+          const {color, backgroundColor, borderColor} = getComputedStyle(part);
+          return [part.getBoundingClientRect().toJSON(), color, backgroundColor, borderColor];
+        })""")
+        return moving, form
+
+    page.ask("all('#day')[0].select()")
+    page.send("Input.insertText", text="0")
+    refusal = page.ask("all('.busy-day button')[0].click(), run(2).then(() => all('#refusal')[0].textContent)")
+    expect(refusal, "A day is a whole number from 1 to 9999.", "the refusal of day 0")
+    for width, height in [(320, 568), (1280, 800)]:
+        page.send("Emulation.setDeviceMetricsOverride", width=width, height=height, deviceScaleFactor=1, mobile=False)
+        moving, form = look("no-preference")
+        expect(moving, [1, 1, 1], f"the troupe, Ding and dong! at {width} by {height}")
+        expect(look("reduce"), ([0, 0, 0], form), f"reduced motion at {width} by {height}")
+
+    page.send("Emulation.setEmulatedMedia", features=[])
+    page.send("Emulation.clearDeviceMetricsOverride")
 
 
 class Site(http.server.SimpleHTTPRequestHandler):
@@ -132,7 +166,7 @@ with tempfile.TemporaryDirectory(ignore_cleanup_errors=True) as profile:
     page = Page(profile)
     try:
         for test in [value for name, value in globals().items() if name.startswith("test_")]:
-            page.set_off()
+            page.open()
             test(page)
     finally:
         page.process.terminate()

@@ -187,6 +187,36 @@ test "at either wall of the front hall, nobody has a ✕ or looks worried, and a
   expect tab.has_text(css(".tally"), "10 of 10 aboard")
 }
 
+test "in the front hall, six rows have no ✕ or outline, but Bruno still trembles and gives way" {
+  set_time_limit(120s)
+  tab = open_tab("/")
+  var expert = begin_walk(tab, :postie)
+  expert.reach(:hall)
+  expert.line_up(6, "", 0.0)
+  follow(tab, edit expert)
+  hold(tab, "right", 2s)
+  expect marked(tab, "misfit") == [] and tab.count(css(".guide")) == 0
+  expect tab.is_visible("Strike a pose, and walk up to the door.")
+  expect marked(tab, "trembling") == ["bruno"]
+  expect becomes_true(3s, () => tab.is_visible("Bruno gave way."))
+  tab.press("s")
+  walk_to(tab, "The Chimney")
+  expect tab.has_text(css(".tally"), "9 of 10 aboard")
+  expect tab.is_visible("Left behind: Bruno in the front hall.")
+}
+
+test "the marks stay on a troupe that would only bounce, and after it has" {
+  set_time_limit(120s)
+  tab = set_off()
+  hold(tab, "left", 2s)
+  wait(2s)
+  expect marked(tab, "misfit").size == 10 and tab.is_visible("That shape fits. Steer right.")
+  hold(tab, "up", 3200ms)
+  expect tab.is_visible("Oof! That’s the wall. Steer to the doorway.")
+  expect tab.is_visible("10 aboard") and tab.is_visible("Doorway 1 of 5")
+  expect marked(tab, "misfit").size == 10
+}
+
 test "at the right wall of the rehearsal room, Magda has a ✕ and looks worried" {
   tab = set_off()
   hold(tab, "right", 2s)
