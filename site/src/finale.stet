@@ -4,8 +4,8 @@ import ./art/doorstep { Doorstep }
 import ./game
 import ./input { Finger }
 import ./rules/caller { Caller }
-import ./rules/day { Demand, has_pleased, meets, pleased_so_far }
-import ./rules/verdict { Star, shape_of }
+import ./rules/day { has_pleased, pleased_so_far }
+import ./rules/verdict { shape_of }
 import ./rules/walk { Walk }
 import ./words
 
@@ -82,12 +82,8 @@ pub view Finale(walk: Walk) {
           <p class="tally">"{@score.aboard} of 10 aboard, in {words.clock(@score.ms)}"</p>
           if game.is_new_best { <p class="overline">"Your best yet"</p> }
         </hgroup>
-        <blockquote>"“{words.greeting_for(walk)} {words.review(@shape)}”"</blockquote>
-        if walk.caller is some(caller) {
-          <Demands walk={walk} caller={caller}/>
-        } else {
-          <Stars walk={walk}/>
-        }
+        <blockquote>"“{words.greeting(walk.visitor, walk.missed())} {words.review(@shape)}”"</blockquote>
+        <Demands walk={walk}/>
         if not walk.falls.is_empty() { <p class="lost">{words.left_behind(walk.falls)}</p> }
         if not walk.sitting_out.is_empty() {
           <p class="sitting-out">{words.sitting_out(walk.sitting_out)}</p>
@@ -114,31 +110,21 @@ pub view Finale(walk: Walk) {
   </div>
 }
 
-view Stars(walk: Walk) {
-  <ul class="stars">
-    for star in Star.all {
-      is_earned = walk.score().earns(star, walk.visitor)
-      <li class.earned={is_earned}>
-        <Icon name={icons.star}/>
-        <span class="sr-only">
-          if is_earned { "Won: " } else { "Missed: " }
-        </span>
-        {star.title}
-      </li>
-    }
-  </ul>
-}
+// A caller's demands are ticked off, and a visitor's are shown as stars.
+view Demands(walk: Walk) {
+  (met_word, met_icon, missed_icon) = if walk.caller is none {
+    ("Won", icons.star, icons.star)
+  } else {
+    ("Met", icons.circle_check, icons.circle_x)
+  }
 
-view Demands(walk: Walk, caller: Caller) {
-  <ul class="demands">
-    for demand in Demand.all {
-      is_met = meets(walk, demand)
+  <ul class={if walk.caller is none { "stars" } else { "demands" }}>
+    for i, demand in walk.demands() key i {
+      is_met = walk.meets(demand)
       <li class.earned={is_met}>
-        <Icon name={if is_met { icons.circle_check } else { icons.circle_x }}/>
-        <span class="sr-only">
-          if is_met { "Met: " } else { "Missed: " }
-        </span>
-        {words.demand(demand, caller.asks_for(walk.pyramid.places.size))}
+        <Icon name={if is_met { met_icon } else { missed_icon }}/>
+        <span class="sr-only">"{if is_met { met_word } else { "Missed" }}: "</span>
+        {words.demand(demand)}
       </li>
     }
   </ul>

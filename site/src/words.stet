@@ -1,11 +1,10 @@
 // How the game puts things into words.
 import ./rules/acrobats { Acrobat }
-import ./rules/caller { Pose }
-import ./rules/day { Demand, meets, pose_asked }
+import ./rules/day { pose_asked }
 import ./rules/house { Room }
 import ./rules/leeway { Leeway }
 import ./rules/news { stories }
-import ./rules/verdict { Score, Shape, Star }
+import ./rules/verdict { Demand, Score, Shape }
 import ./rules/visitors { Visitor }
 import ./rules/walk { Event, Fall, Walk, ring_interval_ms }
 
@@ -111,32 +110,23 @@ pub fn warning(walk: Walk) -> Text? {
   "{names(trembling)} {if trembling.size == 1 { "is" } else { "are" }} trembling! Crouch to share the load."
 }
 
-pub fn greeting(visitor: Visitor, score: Score) -> Text {
-  is_whole = score.earns(:everyone, visitor)
-  is_late = not score.earns(:punctual, visitor)
-  first_words(visitor, is_whole, is_late)
+// They speak of the first thing that's amiss: the time, then who is missing, and then the pose.
+pub fn greeting(visitor: Visitor, missed: [Demand]) -> Text {
+  if missed is [:pose(shape)] { return "I asked for {the(shape)}." }
+  is_enough = not missed.any(demand => demand is :crowd | :everyone)
+  first_words(visitor, is_enough, missed.any(demand => demand is :punctual(_)))
 }
 
-// A caller on a busy day speaks of the first thing that's amiss, and doesn't mind a few absences.
-pub fn greeting_for(walk: Walk) -> Text {
-  pose = pose_asked(walk) else return greeting(walk.visitor, walk.score())
-  (is_enough, is_late) = (meets(walk, :crowd), not meets(walk, :punctual))
-  if is_enough and not is_late and not meets(walk, :pose) {
-    return "I asked for {the(pose.shape)}."
-  }
-
-  first_words(walk.visitor, is_enough, is_late)
-}
-
-pub fn demand(demand: Demand, pose: Pose) -> Text {
+pub fn demand(demand: Demand) -> Text {
   match demand {
-    :crowd => Star.crowd.title
-    :punctual => Star.punctual.title
-    :pose => "Posed as {the(pose.shape)}"
+    :crowd => "Seven or more aboard"
+    :everyone => "All ten aboard"
+    :punctual(_) => "Answered in time"
+    :pose(shape) => "Posed as {the(shape)}"
   }
 }
 
-table first_words(visitor: Visitor, is_whole: Bool, is_late: Bool) -> Str {
+table first_words(visitor: Visitor, is_enough: Bool, is_late: Bool) -> Str {
   :postie     | _     | true  => "I’d already filled in the card."
   :postie     | true  | false => "I only need one of you to sign."
   :postie     | false | false => "The label says ten of you."
@@ -175,10 +165,7 @@ pub fn left_behind(falls: [Fall]) -> Text {
 test "a visitor's first words depend on whether the troupe is late, and then on whether it's whole" {
   visitor = each(Visitor.all)
   limit = visitor.patience_seconds * 1000 + 999
-  for aboard in [9, 10] {
-    expect greeting(visitor, Score { aboard, ms: limit })
-      == first_words(visitor, aboard == 10, false)
-    expect greeting(visitor, Score { aboard, ms: limit + 1 })
-      == first_words(visitor, aboard == 10, true)
-  }
+  (aboard, ms) = (each(9, 10), each(limit, limit + 1))
+  missed = visitor.demands().filter(one => not one.is_met_by(Score { aboard, ms }, none))
+  expect greeting(visitor, missed) == first_words(visitor, aboard == 10, ms > limit)
 }

@@ -1,7 +1,7 @@
 // Who calls on a busy day, by which route, and what they wish to see.
 import random
 import ./house { Room }
-import ./verdict { Shape }
+import ./verdict { Demand, Shape }
 import ./visitors { Visitor }
 
 pub const last_day = 9999
@@ -78,6 +78,10 @@ pub fn Caller.asks_for(self, aboard: Int) -> Pose {
   claim result != :great_pyramid or aboard >= 10
 
   if @wish == :great_pyramid and aboard < 10 { :haystack } else { @wish }
+}
+
+pub fn Caller.demands(self, aboard: Int) -> List<Demand> {
+  [:crowd, :punctual(@patience_seconds()), :pose(@asks_for(aboard).shape)]
 }
 
 // The day whose number someone has typed.

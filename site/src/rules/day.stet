@@ -4,20 +4,8 @@ import ./caller { Caller, DayNumber, Pose }
 import ./verdict { shape_of }
 import ./walk { Walk }
 
-const fewest_to_please = 7
-
-pub type Demand = crowd | punctual | pose
-
 // An ordinary visitor asks for none.
 pub fn pose_asked(walk: Walk) -> Pose? { (try walk.caller).asks_for(walk.pyramid.places.size) }
-
-pub fn meets(walk: Walk, demand: Demand) -> Bool {
-  match demand {
-    :crowd => walk.pyramid.places.size >= fewest_to_please
-    :punctual => walk.is_in_time()
-    :pose => pose_asked(walk) is some(pose) and pose.shape == shape_of(walk.pyramid)
-  }
-}
 
 pub fn has_pleased(walk: Walk) -> Bool {
   spec aboard = walk.pyramid.places.size
@@ -28,7 +16,7 @@ pub fn has_pleased(walk: Walk) -> Bool {
       and walk.elapsed_ms < (caller.patience_seconds() + 1) * 1000
       and shape_of(walk.pyramid) == caller.asks_for(aboard).shape)
 
-  walk.has_arrived and Demand.all.all(demand => meets(walk, demand))
+  walk.caller is not none and walk.has_arrived and walk.missed().is_empty()
 }
 
 // A caller rings only once all those before have been pleased, so there's no count to keep.

@@ -67,13 +67,11 @@ test "any day can go on past the hardest callers, and each counts once" (day: Da
   }
 }
 
-fn missed(walk: Walk) -> List<Demand> { Demand.all.filter(demand => not meets(walk, demand)) }
-
 test "six can open the door in time and in the pose, but please nobody" {
   count = each(6, 7)
   var expert = Expert { walk: Walk.to_caller(Caller.first(7), Acrobat.all[..count]) }
   expert.please()
-  expect expert.walk.has_arrived and missed(expert.walk) == if count == 6 { [:crowd] } else { [] }
+  expect expert.walk.has_arrived and expert.walk.missed() == if count == 6 { [:crowd] } else { [] }
   expect pleased_so_far(expert.walk) == count - 6
 }
 

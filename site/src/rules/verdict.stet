@@ -48,24 +48,26 @@ fn is_triangle(pyramid: Pyramid) -> Bool {
     and places.all(upper => upper.row == 0 or places.count(lower => upper.rests_on(lower)) == 2)
 }
 
-pub table Star | title: Str {
-  crowd        | "Seven or more aboard"
-  everyone     | "All ten aboard"
-  punctual     | "Answered in time"
-}
-
 pub data Score { aboard: Int, ms: Int } where 0 <= aboard <= 10 and ms >= 0
 Score is Json
 
 // The clock shows whole seconds, and a time that it shows as the limit is in time.
 pub fn Score.is_within(self, seconds: Int) -> Bool { @ms / 1000 <= seconds }
 
-pub fn Score.earns(self, star: Star, visitor: Visitor) -> Bool {
-  match star {
-    :crowd => @aboard >= 7
-    :everyone => @aboard == 10
-    :punctual => @is_within(visitor.patience_seconds)
+// What someone at the door may ask of the troupe. A visitor gives a star for each of theirs that's
+// met, and a busy day's caller is pleased only if all of theirs are.
+pub type Demand = crowd | everyone | punctual(seconds: Int) | pose(Shape)
+
+pub fn Demand.is_met_by(self, score: Score, shape: Shape?) -> Bool {
+  match self {
+    :crowd => score.aboard >= 7
+    :everyone => score.aboard == 10
+    :punctual(seconds) => score.is_within(seconds)
+    :pose(asked) => shape == asked
   }
 }
 
-pub fn Score.stars(self, visitor: Visitor) -> Int { Star.all.count(star => @earns(star, visitor)) }
+// A record keeps no shape, since no star is given for one.
+pub fn Score.stars(self, visitor: Visitor) -> Int {
+  visitor.demands().count(demand => demand.is_met_by(self, none))
+}

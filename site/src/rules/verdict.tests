@@ -39,11 +39,13 @@ test "a shape is named just as well on either side, and at the edges of each nam
   expect shape_of(after([:lose(:tiny), :lose(:sven), :lose(:pip), :lose(:magda)])) == :haystack
 }
 
+fn met(visitor: Visitor, score: Score) -> List<Demand> {
+  visitor.demands().filter(demand => demand.is_met_by(score, none))
+}
+
 test "nine aboard aren't everyone, and each visitor has their own patience" {
   (visitor, ms) =
     each((Visitor.postie, 60_999), (Visitor.neighbor, 75_999), (Visitor.impresario, 90_999))
-  expect Star.all.filter(star => Score { aboard: 9, ms }.earns(star, visitor))
-    == [:crowd, :punctual]
-  expect Star.all.filter(star => Score { aboard: 10, ms: ms + 1 }.earns(star, visitor))
-    == [:crowd, :everyone]
+  expect met(visitor, Score { aboard: 9, ms }) == [:crowd, :punctual(ms / 1000)]
+  expect met(visitor, Score { aboard: 10, ms: ms + 1 }) == [:crowd, :everyone]
 }

@@ -1,5 +1,6 @@
 // Who may be at the door. Each one means another way through the house.
 import ./house { Room }
+import ./verdict { Demand }
 
 pub table Visitor | title: Str       | errand: Str                | patience_seconds: Int {
   postie          | "The postie"     | "has a parcel to sign for" | 60
@@ -19,6 +20,8 @@ pub fn Visitor.route(self) -> List<Room> {
     ]
   }
 }
+
+pub fn Visitor.demands(self) -> List<Demand> { [:crowd, :everyone, :punctual(@patience_seconds)] }
 
 pub fn Visitor.next(self) -> Visitor? { Visitor.all.get(Int(self) + 1) }
 

@@ -13,7 +13,7 @@ import ./pyramid {
   same_floor_same_middle,
 }
 import ./strain { Step, Strain, is_overloaded }
-import ./verdict { Score }
+import ./verdict { Demand, Score, shape_of }
 import ./visitors { Visitor }
 
 part walk_round_trip
@@ -58,7 +58,7 @@ pub type Event =
 
 pub type Walk {
   pub readonly visitor: Visitor,
-  // On a busy day, the route and the time are this caller's, and not the visitor's own.
+  // On a busy day, the route and the demands are this caller's, and not the visitor's own.
   pub readonly caller: Caller? = none,
   pub readonly sitting_out: List<Acrobat> = [],
   pub readonly pyramid: Pyramid = Pyramid.rehearsal(),
@@ -165,6 +165,14 @@ pub fn Walk.score(self) -> Score {
 
   Score { aboard: @pyramid.aboard().size, ms: @elapsed_ms }
 }
+
+pub fn Walk.demands(self) -> List<Demand> {
+  if @caller is some(caller) { caller.demands(@pyramid.places.size) } else { @visitor.demands() }
+}
+
+pub fn Walk.meets(self, demand: Demand) -> Bool { demand.is_met_by(@score(), shape_of(@pyramid)) }
+
+pub fn Walk.missed(self) -> List<Demand> { @demands().filter(demand => not @meets(demand)) }
 
 // The distance of the next doorway.
 pub fn Walk.wall(self) -> F64 { F64(@rooms_passed + 1) * room_length }
