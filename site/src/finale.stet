@@ -82,7 +82,9 @@ pub view Finale(walk: Walk) {
           <p class="tally">"{@score.aboard} of 10 aboard, in {words.clock(@score.ms)}"</p>
           if game.is_new_best { <p class="overline">"Your best yet"</p> }
         </hgroup>
-        <blockquote>"“{words.greeting(walk.visitor, walk.missed())} {words.review(@shape)}”"</blockquote>
+        <blockquote>
+          "“{words.greeting(walk.visitor, walk.missed())} {words.review(@shape)}”"
+        </blockquote>
         <Demands walk={walk}/>
         if not walk.falls.is_empty() { <p class="lost">{words.left_behind(walk.falls)}</p> }
         if not walk.sitting_out.is_empty() {

@@ -7,7 +7,7 @@ import ./player {
 }
 import ./rules/acrobats { Acrobat }
 import ./rules/bodies { Stance }
-import ./rules/house { Room }
+import ./rules/house { Room, doorway_count }
 import ./rules/loads { Move, after, loads }
 import ./rules/visitors { Visitor }
 
@@ -133,7 +133,7 @@ test "in every room, the wall, its furniture and the outline are the doorway tha
   visitor = each(Visitor.neighbor, :impresario)
   tab = set_off(visitor: visitor.title)
   tab.set_frame_rate(20)
-  for room in visitor.route()[..visitor.doorway_count()] {
+  for room in visitor.route()[..doorway_count(visitor.route())] {
     walk_to(tab, room.title)
     doorway = room.doorway()
     expect tab.attribute(css(".chalk"), "d") == path_of(doorway.opening)

@@ -3,6 +3,7 @@
 import ./art/figure { Head }
 import ./rules/acrobats { Acrobat }
 import ./rules/day { pose_asked }
+import ./rules/house { doorway_count }
 import ./rules/leeway { Leeway }
 import ./rules/verdict { shape_of }
 import ./rules/walk { Walk }
@@ -13,7 +14,7 @@ pub view RoomSign(walk: Walk) {
   live pyramid = walk.pyramid
   live room = walk.room()
   live leeway = Leeway(@pyramid, @room.doorway())
-  count = walk.doorway_count()
+  count = doorway_count(walk.route())
 
   <section class="sign room-sign">
     <p class="overline">

@@ -1,10 +1,11 @@
 // The first screen, where the bell interrupts the rehearsal and the player picks who is ringing it.
 import icons { Icon }
-import ./art/callers { Caller }
 import ./art/troupe { Troupe }
+import ./art/visitor_figure { VisitorFigure }
 import ./game
 import ./rules/bodies { Stance }
 import ./rules/caller { last_day, read_day }
+import ./rules/house { doorway_count }
 import ./rules/visitors { Visitor }
 import ./stage { Stage }
 import ./words
@@ -46,7 +47,7 @@ view Ticket(visitor: Visitor) {
     on.click={game.start(visitor)}
   >
     <svg class="portrait" viewBox="-44 -174 84 84" aria-hidden="true">
-      <Caller visitor={visitor}/>
+      <VisitorFigure visitor={visitor}/>
     </svg>
     <span id="about-{visitor.name}">
       <span><strong>{visitor.title}</strong>" {visitor.errand}"</span>
@@ -54,7 +55,7 @@ view Ticket(visitor: Visitor) {
         if @best is some(score) {
           "Best: {score.aboard} aboard in {words.clock(score.ms)}"
         } else {
-          "{visitor.doorway_count()} doorways"
+          "{doorway_count(visitor.route())} doorways"
         }
       </small>
     </span>

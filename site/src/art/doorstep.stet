@@ -3,8 +3,8 @@ import ../rules/bodies { Stance, body_height }
 import ../rules/places { Side, place_width, row_height }
 import ../rules/pyramid { Pyramid }
 import ../rules/visitors { Visitor }
-import ./callers { Caller }
 import ./troupe { Troupe }
+import ./visitor_figure { VisitorFigure }
 
 pub view FrontDoor() {
   for side in Side.all {
@@ -48,7 +48,7 @@ pub view Doorstep(pyramid: Pyramid, visitor: Visitor, label: Str) {
       <Troupe pyramid={pyramid} stance={centered(pyramid)} moods={Map()}/>
     </g>
     <FrontDoor/>
-    <g transform="translate(-285 135) scale(1.45)"><Caller visitor={visitor}/></g>
+    <g transform="translate(-285 135) scale(1.45)"><VisitorFigure visitor={visitor}/></g>
   </svg>
 }
 

@@ -3,7 +3,7 @@ import ../rules/acrobats { Acrobat }
 import ../rules/house { Room }
 import ../rules/walk { Fall }
 import ./camera { Camera, bay_length, floor_level }
-import ./figure { Figure, Limbs, Pose }
+import ./figure { Figure, Limbs, Posture }
 
 const tumble_ms = 800.0
 const tumble_distance = 70.0
@@ -36,7 +36,7 @@ pub view Dazed(acrobat: Acrobat) {
   limbs = Limbs { arm: :raised, leg: :splayed }
 
   <g transform="translate(0 26)">
-    <Figure acrobat={acrobat} pose={Pose { left: limbs, right: limbs, mood: :dazed }}/>
+    <Figure acrobat={acrobat} posture={Posture { left: limbs, right: limbs, mood: :dazed }}/>
     for x in [-15, 0, 15] {
       <path
         fill="#f6c445"

@@ -7,7 +7,7 @@ pub type Arm = on_hip | holding | raised
 pub type Leg = planted | bent | kicked | splayed
 
 pub data Limbs { arm: Arm, leg: Leg }
-pub data Pose { left: Limbs, right: Limbs, mood: Mood }
+pub data Posture { left: Limbs, right: Limbs, mood: Mood }
 
 // These are drawn for the right-hand side, and mirrored for the left.
 table arm_path(arm: Arm) -> Str {
@@ -37,10 +37,10 @@ table hair_path(acrobat: Acrobat) -> Str {
 }
 
 // `stride` is how far the right foot is lifted, or the left if it's negative.
-pub view Figure(acrobat: Acrobat, pose: Pose, stride: F64 = 0.0) {
-  <g class="figure costume-{acrobat.name} {pose.mood.name}">
-    <Half side={:left} limbs={pose.left} lift={max(-stride, 0.0)}/>
-    <Half side={:right} limbs={pose.right} lift={max(stride, 0.0)}/>
+pub view Figure(acrobat: Acrobat, posture: Posture, stride: F64 = 0.0) {
+  <g class="figure costume-{acrobat.name} {posture.mood.name}">
+    <Half side={:left} limbs={posture.left} lift={max(-stride, 0.0)}/>
+    <Half side={:right} limbs={posture.right} lift={max(stride, 0.0)}/>
     <g transform="scale({0.62 + F64(acrobat.kilos) / 170.0} 1)">
       <path
         class="leotard"
@@ -49,7 +49,7 @@ pub view Figure(acrobat: Acrobat, pose: Pose, stride: F64 = 0.0) {
       <path class="stripes" d="M -13.8 -58 h 27.6 M -13.5 -50 h 27"/>
       <path class="belt" d="M -13.2 -39 h 26.4"/>
     </g>
-    <Head acrobat={acrobat} mood={pose.mood}/>
+    <Head acrobat={acrobat} mood={posture.mood}/>
   </g>
 }
 

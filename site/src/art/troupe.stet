@@ -3,7 +3,7 @@ import ../rules/acrobats { Acrobat }
 import ../rules/bodies { Stance }
 import ../rules/places { Place, Side }
 import ../rules/pyramid { Pyramid }
-import ./figure { Figure, Limbs, Mood, Pose }
+import ./figure { Figure, Limbs, Mood, Posture }
 
 fn limbs(pyramid: Pyramid, here: Place, side: Side) -> Limbs {
   beside = pyramid.places.values().filter(place => place.is_toward(side, here))
@@ -22,8 +22,8 @@ fn limbs(pyramid: Pyramid, here: Place, side: Side) -> Limbs {
   }
 }
 
-fn pose(pyramid: Pyramid, here: Place, mood: Mood) -> Pose {
-  Pose { left: limbs(pyramid, here, :left), right: limbs(pyramid, here, :right), mood }
+fn posture(pyramid: Pyramid, here: Place, mood: Mood) -> Posture {
+  Posture { left: limbs(pyramid, here, :left), right: limbs(pyramid, here, :right), mood }
 }
 
 // Anyone who isn't in `moods` looks proud. `stride` moves the bottom row's feet.
@@ -42,7 +42,7 @@ pub view Troupe(pyramid: Pyramid, stance: Stance, moods: Map<Acrobat, Mood>, str
         if place.row == 0 { <ellipse class="shadow" rx="30" ry="8"/> }
         <Figure
           acrobat={acrobat}
-          pose={pose(pyramid, place, moods.get(acrobat) else :proud)}
+          posture={posture(pyramid, place, moods.get(acrobat) else :proud)}
           stride={if place.row == 0 { stride } else { 0.0 }}
         />
       </g>

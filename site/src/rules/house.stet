@@ -20,6 +20,9 @@ pub table Room | title: Str           | hint: Str {
   hall         | "The front hall"     | "Strike a pose, and walk up to the door."
 }
 
+// The doorways to fit on a route, which leaves out the front door at its end.
+pub fn doorway_count(route: [Room]) -> Int { route.size - 1 }
+
 pub type Furniture = lamp | chandelier | banister | piano | urn
 
 // Something that stands or hangs in a doorway.

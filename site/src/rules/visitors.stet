@@ -24,6 +24,3 @@ pub fn Visitor.route(self) -> List<Room> {
 pub fn Visitor.demands(self) -> List<Demand> { [:crowd, :everyone, :punctual(@patience_seconds)] }
 
 pub fn Visitor.next(self) -> Visitor? { Visitor.all.get(Int(self) + 1) }
-
-// The last doorway on a route is the front door, which needs no fitting.
-pub fn Visitor.doorway_count(self) -> Int { @route().size - 1 }

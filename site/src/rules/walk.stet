@@ -145,9 +145,6 @@ pub fn Walk.route(self) -> List<Room> {
   if @caller is some(caller) { caller.route } else { @visitor.route() }
 }
 
-// The last doorway on a route is the front door, which needs no fitting.
-pub fn Walk.doorway_count(self) -> Int { @route().size - 1 }
-
 pub fn Walk.room(self) -> Room { @route()[@rooms_passed] }
 
 pub fn Walk.patience_seconds(self) -> Int {

@@ -1,7 +1,7 @@
 import ../words
 import ./bodies { Stance, body_half_width }
 import ./caller { DayNumber }
-import ./house { half_width }
+import ./house { doorway_count, half_width }
 import ./leeway { Leeway }
 import ./loads
 import ./places { Place, place_width }
@@ -134,7 +134,7 @@ test "they bounce even if someone higher up would fit, but one of the bottom row
 
 test "a doorway has no effect until they reach it, in any room" {
   visitor = each(Visitor.all)
-  rooms_passed = each(0..visitor.doorway_count())
+  rooms_passed = each(0..doorway_count(visitor.route()))
   var walk = walk_with(Pyramid.rehearsal(), visitor: visitor, rooms_passed: rooms_passed)
   (wall, marked) = (F64(rooms_passed + 1) * 760.0, walk.misfits())
   events = walk_through(edit walk)
@@ -369,7 +369,8 @@ test "those who sit out aren't in the four rows that set off, and haven't fallen
   walk = Walk.to_caller(Caller.first(7).next(), Acrobat.all.filter(one => one != :tiny))
   expect walk.sitting_out == [:tiny] and walk.falls.is_empty()
   expect walk.scales().map(load => load.kilos) == [126, 230, 175, 72]
-  expect walk.visitor == :neighbor and walk.patience_seconds() == 66 and walk.doorway_count() == 5
+  expect walk.visitor == :neighbor and walk.patience_seconds() == 66
+  expect doorway_count(walk.route()) == 5
 }
 
 fn fumble_along(take walk: Walk, fumbles: [Fumble]) {
@@ -397,7 +398,7 @@ test "no shape is ever stuck, since steering finds a gap for some of the bottom 
   pyramid = loads.after(moves)
   if pyramid.places.is_empty() { return }
   for visitor in [Visitor.neighbor, :impresario] {
-    for rooms_passed in 0..visitor.doorway_count() {
+    for rooms_passed in 0..doorway_count(visitor.route()) {
       var walk = walk_with(pyramid, visitor: visitor, rooms_passed: rooms_passed)
       var has_gap = false
       for steer in List.filled(40, -1) + List.filled(80, 1) {

@@ -1,8 +1,8 @@
 // The visitors, gazing up and to the right, with their feet at the origin.
 import ../rules/visitors { Visitor }
 
-pub view Caller(visitor: Visitor) {
-  <g class="caller {visitor.name}">
+pub view VisitorFigure(visitor: Visitor) {
+  <g class={visitor.name}>
     <path class="trousers" d="M -15 -46 h 30 l -1 42 h -11 l -3 -26 l -3 26 h -11 z"/>
     <path class="black" d="M -16 0 v -7 h 11 q 6 1 6 7 z M 3 0 v -7 h 12 q 9 1 9 7 z"/>
     <path class="coat" d="M -17 -100 q 17 -10 34 0 q 9 26 8 62 q -25 8 -50 0 q -1 -36 8 -62 z"/>
