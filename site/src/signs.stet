@@ -13,7 +13,7 @@ pub view RoomSign(walk: Walk) {
   // These two keep the leeway from being found again until the shape or the room changes.
   live pyramid = walk.pyramid
   live room = walk.room()
-  live leeway = Leeway(@pyramid, @room.doorway())
+  live leeway = Leeway.in_room(@room, @pyramid)
   count = doorway_count(walk.route())
 
   <section class="sign room-sign">

@@ -58,13 +58,13 @@ pub view Stage(walk: Walk, children: view(), has_scales: Bool = false) {
 
 pub view Performers(walk: Walk) {
   live room = walk.room()
-  live doorway = @room.doorway()
+  live doorway = @room.doorway_to_fit()
   live misfits = walk.misfits()
   live moods = Map.of(Acrobat.all, one => (one, mood(walk, @misfits, one)))
   stride = (F64(walk.elapsed_ms) / 70.0).sin() * min(walk.gait.pace() * 12.0, 7.0)
 
-  if @room != :hall {
-    <Guide key={@room} doorway={@doorway} fits={@misfits.is_empty()}/>
+  if @doorway is some(doorway) {
+    <Guide key={@room} doorway={doorway} fits={@misfits.is_empty()}/>
   }
   <Troupe pyramid={walk.pyramid} stance={walk.gait.stance} moods={@moods} stride={stride}/>
   <Warnings walk={walk} misfits={@misfits}/>

@@ -92,10 +92,10 @@ fn hint(walk: Walk) -> Str {
   }
 }
 
-// `leeway` is that of the walk's shape and its next doorway.
-pub fn advice(walk: Walk, leeway: Leeway) -> Str {
-  if walk.room() == :hall { return hint(walk) }
-  match leeway.advice(walk.gait.stance) {
+// `leeway` is that of the walk's shape and its next doorway, if there's one to fit.
+pub fn advice(walk: Walk, leeway: Leeway?) -> Str {
+  steering = leeway else return hint(walk)
+  match steering.advice(walk.gait.stance) {
     :walk_on => "That fits. Walk on!"
     :hold_steady => "That shape fits. Hold steady."
     :steer(:left) => "That shape fits. Steer left."

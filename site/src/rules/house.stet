@@ -54,6 +54,7 @@ fn placed(kind: Furniture, left: F64, right: F64, bottom: F64, top: F64) -> Obst
   Obstacle { kind, area: Area { left, right, bottom, top } }
 }
 
+// The opening in this room's far wall, and what stands in it.
 pub fn Room.doorway(self) -> Doorway {
   match self {
     :studio => Doorway { opening: Outline.arch(-85.0, 245.0, 210.0, 375.0) }
@@ -83,7 +84,11 @@ pub fn Room.doorway(self) -> Doorway {
       opening: plain(-170.0, 200.0, 335.0),
       obstacles: [placed(:piano, 46.0, 200.0, 0.0, 66.0)],
     }
-    // The troupe stops short of the front door, so nobody has to fit it.
     :hall => Doorway { opening: plain(-270.0, 270.0, 470.0) }
   }
+}
+
+// The hall has none, since the troupe stops short of the front door, and nobody has to fit it.
+pub fn Room.doorway_to_fit(self) -> Doorway? {
+  if self == :hall { none } else { @doorway() }
 }

@@ -1,6 +1,6 @@
 // Whether steering alone would get a shape through a doorway, and which way.
 import ./bodies { Stance, misfits, steering_limits }
-import ./house { Doorway }
+import ./house { Doorway, Room }
 import ./places { Side }
 import ./pyramid { Pyramid }
 
@@ -47,6 +47,10 @@ pub fn Leeway.new(pyramid: Pyramid, doorway: Doorway) -> Leeway {
   prove every x in found { not found.has(x + 1) or spots.has(x) }
   prove every x in found { not found.has(x - 1) or spots.has(x) }
   Leeway { pyramid, doorway, spots }
+}
+
+pub fn Leeway.in_room(room: Room, pyramid: Pyramid) -> Leeway? {
+  Leeway(pyramid, try room.doorway_to_fit())
 }
 
 pub fn Leeway.advice(self, stance: Stance) -> Advice {

@@ -194,11 +194,16 @@ pub fn Walk.scales(self) -> List<Load> {
   bottom_row(@loads())
 }
 
-// Those who wouldn't fit if the doorway were here. Nobody has to fit the front door.
+// Those who are marked, because they wouldn't fit if the doorway were here.
 pub fn Walk.misfits(self) -> List<Acrobat> {
-  claim @room() != :hall or result.is_empty()
+  claim if @room() == :hall {
+    result.is_empty()
+  } else {
+    result == misfits(@pyramid, @gait.stance, @room().doorway())
+  }
 
-  if @room() == :hall { [] } else { misfits(@pyramid, @gait.stance, @room().doorway()) }
+  doorway = @room().doorway_to_fit() else return []
+  misfits(@pyramid, @gait.stance, doorway)
 }
 
 spec fn is_same_shape(a: Pyramid, b: Pyramid) -> Bool {
@@ -425,33 +430,35 @@ fn Walk.bear_weight(edit self, step: Step) -> Event? {
 }
 
 fn Walk.meet_wall(edit self) -> Event? {
+  spec marked = (old self).misfits()
   claim never panics
   claim every one, place in @pyramid.places { place.row <= (old @pyramid).places[one].row }
   claim identical(@gait.stance, (old @gait).stance) and @falls.size >= (old @falls).size
   claim if @falls.size == (old @falls).size { identical(@pyramid, old @pyramid) }
+
+  // Going through a doorway knocks off just those who are marked.
   claim if @rooms_passed == old @rooms_passed {
     identical(@pyramid, old @pyramid)
   } else {
-    caught = misfits(old @pyramid, @gait.stance, (old self).room().doorway())
     every one: Acrobat {
-      @pyramid.places.has(one) == ((old @pyramid).places.has(one) and not caught.has(one))
+      @pyramid.places.has(one) == ((old @pyramid).places.has(one) and not marked.has(one))
     }
   }
 
-  // No mark is a false alarm, in any room. Just those who have one at the far wall are knocked off,
-  // unless the whole bottom row has one and they bounce.
+  // So that no mark is a false alarm, a marked troupe at the far wall does go through, unless the
+  // whole bottom row is marked and they bounce.
   claim if (old self).gait.distance >= (old self).wall() {
-    marked = (old self).misfits()
     if result == Event.bumped {
       every one, place in @pyramid.places { place.row > 0 or marked.has(one) }
     } else {
-      every one, _ in (old @pyramid).places { @pyramid.places.has(one) == not marked.has(one) }
+      marked.is_empty() or @rooms_passed != old @rooms_passed
     }
   }
 
-  if @room() == :hall {
-    @has_arrived = @gait.distance >= @wall() - clearance
-    return if @has_arrived { :arrived } else { none }
+  if @gait.distance < @wall() - clearance { return none }
+  if @room().doorway_to_fit() is none {
+    @has_arrived = true
+    return :arrived
   }
 
   if @gait.distance < @wall() { return none }

@@ -466,7 +466,7 @@ fn walk_in(room: Room, pyramid: Pyramid) -> Walk {
 // Reads the sign as this shape sways across a room and back.
 fn check_advice(pyramid: Pyramid, room: Room) {
   var walk = walk_in(room, pyramid)
-  (spots, leeway) = (spots_that_fit(walk), Leeway(pyramid, room.doorway()))
+  (spots, leeway) = (spots_that_fit(walk), Leeway.in_room(room, pyramid))
   for steer in List.filled(12, -1) + List.filled(24, 1) {
     expect true_advice(walk, spots).has(words.advice(walk, leeway))
     for _ in 0..4 {
@@ -501,7 +501,7 @@ test "the sign tells the truth whoever has fallen" (moves: List<loads.Move>, roo
 fn obey_the_sign(take pyramid: Pyramid) {
   room = Room.linen_room
   for _ in 0..6 {
-    said = words.advice(walk_in(room, pyramid), Leeway(pyramid, room.doorway())).lower_ascii()
+    said = words.advice(walk_in(room, pyramid), Leeway.in_room(room, pyramid)).lower_ascii()
     if said.starts_with("that") { return }
 
     before = copy pyramid
@@ -550,7 +550,7 @@ test "the music room has another hint for fewer than ten" {
     (10, "Five rows high, then lean far right, out over the piano."),
   )
   walk = in_the_music_room(Acrobat.all[..count], 3)
-  expect words.advice(walk, Leeway(walk.pyramid, walk.room().doorway())) == hint
+  expect words.advice(walk, Leeway.in_room(:music_room, walk.pyramid)) == hint
 }
 
 test "five rows, one beat left and four beats right get any nine past the piano" {
