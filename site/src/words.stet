@@ -78,18 +78,30 @@ pub fn news(walk: Walk) -> List<Text> {
   })
 }
 
-// What to do in this room, when steering won't help.
+table room_hint(room: Room, rows: Int, aboard: Int) -> Str {
+  :studio       | _ | _  => "The arch suits a tidy pyramid, four rows high."
+  :attic        | _ | _  => "Mind the beam. Crouch to spread the rows."
+  :linen_room   | 6 | _  => "Too tall! Crouch to five rows."
+  :linen_room   | 5 | _  => "Too wide! Five tidy rows would fit."
+  :linen_room   | _ | _  => "Too wide! Get walking, then stop short to stack higher."
+  :landing      | _ | _  => "Four rows high, then lean right to get round the lamp."
+  :stairs       | _ | _  => "Four rows high, then lean left, out over the banister."
+  :library      | _ | _  => "A very low arch. Crouch until there are just two rows."
+  :conservatory | _ | _  => "The moon gate suits a tidy pyramid, four rows high."
+  :dining_room  | _ | _  => "Three rows high, then lean right, clear of the chandelier."
+  :gallery      | _ | _  => "Six rows high fits between the urns. It won’t hold long!"
+  :music_room   | _ | 10 => "Five rows high, then lean far right, out over the piano."
+  :music_room   | _ | _  => "Keep the bottom row left of the piano."
+  :hall         | _ | _  => "Strike a pose, and walk up to the door."
+}
+
+// What to do in this room, when steering won't help. A busy day leaves that to the player.
 fn hint(walk: Walk) -> Str {
   if pose_asked(walk) is some(pose) {
     return if walk.room() == :hall { pose.recipe } else { "Find a shape that fits." }
   }
 
-  match (walk.room(), walk.pyramid.height()) {
-    (:linen_room, 6) => "Too tall! Crouch to five rows."
-    (:linen_room, 5) => "Too wide! Five tidy rows would fit."
-    (:music_room, _) if walk.pyramid.places.size < 10 => "Keep the bottom row left of the piano."
-    else => walk.room().hint
-  }
+  room_hint(walk.room(), walk.pyramid.height(), walk.pyramid.places.size)
 }
 
 // `leeway` is that of the walk's shape and its next doorway, if there's one to fit.

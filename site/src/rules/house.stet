@@ -6,18 +6,18 @@ pub const half_width = 320.0
 pub const ceiling = 500.0
 pub const room_length = 760.0
 
-pub table Room | title: Str           | hint: Str {
-  studio       | "The rehearsal room" | "The arch suits a tidy pyramid, four rows high."
-  attic        | "The attic"          | "Mind the beam. Crouch to spread the rows."
-  linen_room   | "The linen room"     | "Too wide! Get walking, then stop short to stack higher."
-  landing      | "The landing"        | "Four rows high, then lean right to get round the lamp."
-  stairs       | "The stairs"         | "Four rows high, then lean left, out over the banister."
-  library      | "The library"        | "A very low arch. Crouch until there are just two rows."
-  conservatory | "The conservatory"   | "The moon gate suits a tidy pyramid, four rows high."
-  dining_room  | "The dining room"    | "Three rows high, then lean right, clear of the chandelier."
-  gallery      | "The gallery"        | "Six rows high fits between the urns. It won’t hold long!"
-  music_room   | "The music room"     | "Five rows high, then lean far right, out over the piano."
-  hall         | "The front hall"     | "Strike a pose, and walk up to the door."
+pub table Room | title: Str {
+  studio       | "The rehearsal room"
+  attic        | "The attic"
+  linen_room   | "The linen room"
+  landing      | "The landing"
+  stairs       | "The stairs"
+  library      | "The library"
+  conservatory | "The conservatory"
+  dining_room  | "The dining room"
+  gallery      | "The gallery"
+  music_room   | "The music room"
+  hall         | "The front hall"
 }
 
 // The doorways to fit on a route, which leaves out the front door at its end.

@@ -433,10 +433,24 @@ fn spots_that_fit(take walk: Walk) -> List<F64> {
   spots
 }
 
+table usual_hint(room: Room) -> Str {
+  :studio       => "The arch suits a tidy pyramid, four rows high."
+  :attic        => "Mind the beam. Crouch to spread the rows."
+  :linen_room   => "Too wide! Get walking, then stop short to stack higher."
+  :landing      => "Four rows high, then lean right to get round the lamp."
+  :stairs       => "Four rows high, then lean left, out over the banister."
+  :library      => "A very low arch. Crouch until there are just two rows."
+  :conservatory => "The moon gate suits a tidy pyramid, four rows high."
+  :dining_room  => "Three rows high, then lean right, clear of the chandelier."
+  :gallery      => "Six rows high fits between the urns. It won’t hold long!"
+  :music_room   => "Five rows high, then lean far right, out over the piano."
+  :hall         => "Strike a pose, and walk up to the door."
+}
+
 // What the sign may say, which is either of two things if the stretch that fits is very narrow.
 fn true_advice(walk: Walk, spots: [F64]) -> List<Text> {
   (x, room) = (walk.gait.stance.x, walk.room())
-  if room == :hall { return [room.hint] }
+  if room == :hall { return [usual_hint(room)] }
   if walk.misfits().is_empty() { return ["That fits. Walk on!"] }
   if misfits(walk.pyramid, Stance { x }, room.doorway()).is_empty() {
     return ["That shape fits. Hold steady."]
@@ -449,7 +463,7 @@ fn true_advice(walk: Walk, spots: [F64]) -> List<Text> {
   } else if room == :linen_room and walk.pyramid.height() == 5 {
     "Too wide! Five tidy rows would fit."
   } else {
-    room.hint
+    usual_hint(room)
   }
 
   nearest = spots.min_by(spot => (spot - x).abs()) else return [hint]
