@@ -7,8 +7,9 @@ import ./player {
 }
 import ./rules/acrobats { Acrobat }
 import ./rules/bodies { Stance }
+import ./rules/changes { Change, after }
 import ./rules/house { Room, doorway_count }
-import ./rules/loads { Move, after, loads }
+import ./rules/loads { loads }
 import ./rules/visitors { Visitor }
 
 with test_tabs
@@ -19,7 +20,7 @@ fn looking(tab: BrowserTab, mood: Str) -> List<Text> {
     .map(one => "{one.name}")
 }
 
-table key_for(move: Move) -> Str {
+table key_for(change: Change) -> Str {
   :crouch       => "s"
   :lean(:left)  => "a"
   :lean(:right) => "d"
@@ -29,18 +30,18 @@ table key_for(move: Move) -> Str {
 test "in every lean of every height, the marks, the warning and the scales show the true loads" {
   set_time_limit(120s)
   stacking = each(
-    [Move.crouch, :crouch][..],
-    [Move.crouch],
+    [Change.crouch, :crouch][..],
+    [Change.crouch],
     [],
-    [Move.stack_higher],
-    [Move.stack_higher, :stack_higher],
+    [Change.stack_higher],
+    [Change.stack_higher, :stack_higher],
   )
-  lean = Move.lean(each(:left, :right))
+  lean = Change.lean(each(:left, :right))
   tab = set_off()
   tab.set_frame_rate(20)
-  for move in stacking {
+  for change in stacking {
     hold(tab, "up", 450ms)
-    tab.press(key_for(move))
+    tab.press(key_for(change))
   }
 
   for beats in 0..8 {

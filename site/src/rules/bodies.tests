@@ -1,10 +1,10 @@
+import ./changes { Change, after }
 import ./house { Room }
-import ./loads { Move, after }
 import ./outlines { Outline }
 
 // What each room's hint says to do, starting from a tidy pyramid of four rows, and where to stand.
-fn solution(room: Room) -> (List<Move>, F64) {
-  (left, right) = (Move.lean(:left), Move.lean(:right))
+fn solution(room: Room) -> (List<Change>, F64) {
+  (left, right) = (Change.lean(:left), Change.lean(:right))
   match room {
     :studio => ([], 80.0)
     :attic => ([:crouch], -15.0)
@@ -22,9 +22,9 @@ fn solution(room: Room) -> (List<Move>, F64) {
 
 test "all ten fit through each doorway as its hint says, with room to spare" {
   room = each(Room.all)
-  (moves, x) = solution(room)
+  (changes, x) = solution(room)
   for slip in [-15.0, 0.0, 15.0] {
-    expect misfits(after(moves), Stance { x: x + slip }, room.doorway()).is_empty()
+    expect misfits(after(changes), Stance { x: x + slip }, room.doorway()).is_empty()
   }
 }
 

@@ -1,5 +1,5 @@
+import ./changes { after }
 import ./house { Obstacle, Room }
-import ./loads { after }
 import ./outlines { Area, Outline }
 import ./places { Place }
 import ./pyramid { standing_in }

@@ -1,21 +1,4 @@
-import ./places { Side }
-
-pub type Move = crouch | stack_higher | lean(Side) | lose(Acrobat)
-
-// The pyramid that some moves make of the rehearsal's.
-pub fn after(moves: [Move]) -> Pyramid {
-  var pyramid = Pyramid.rehearsal()
-  for move in moves {
-    match move {
-      :crouch => pyramid.crouch()
-      :stack_higher => pyramid.stack_higher()
-      :lean(side) => _ = pyramid.lean(side)
-      :lose(acrobat) => pyramid.lose([acrobat])
-    }
-  }
-
-  pyramid
-}
+import ./changes { Change, after }
 
 fn kilos(pyramid: Pyramid, balance: Percent) -> List<Int> {
   loads(pyramid, balance).map(load => load.kilos)
@@ -25,7 +8,7 @@ test "an upright pyramid shares each load evenly, with an odd kilo going left" {
   expect kilos(Pyramid.rehearsal(), 50) == [220, 207, 139, 124, 141, 103, 92, 73, 66, 38]
 }
 
-test "a sway moves weight to that side" {
+test "a sway changes weight to that side" {
   three = Pyramid.stacked([:bruno, :olga, :lola], 2)
   expect kilos(three, 75) == [98 + 14, 91 + 40, 54]
 }
@@ -53,7 +36,7 @@ fn model_load(pyramid: Pyramid, acrobat: Acrobat, balance: Int) -> Int {
   total
 }
 
-test "every load agrees with a plain model" (moves: List<Move>, balance: Percent) {
-  pyramid = after(moves)
+test "every load agrees with a plain model" (changes: List<Change>, balance: Percent) {
+  pyramid = after(changes)
   expect kilos(pyramid, balance) == pyramid.aboard().map(one => model_load(pyramid, one, balance))
 }

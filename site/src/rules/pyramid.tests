@@ -1,4 +1,4 @@
-import ./loads { Move, after }
+import ./changes { Change, after }
 
 // A pyramid as text, from its top row down, with each acrobat's initial.
 pub fn sketch(pyramid: Pyramid) -> List<Text> {
@@ -62,9 +62,9 @@ test "any number of acrobats can be stacked to any height that they can reach" {
 }
 
 test "a crouch or a quick stop tidies away any lean, with the sturdiest lowest" (
-  moves: List<Move>,
+  changes: List<Change>,
 ) {
-  var pyramid = after(moves)
+  var pyramid = after(changes)
   if pyramid.places.is_empty() { return }
   if each(true, false) { pyramid.crouch() } else { pyramid.stack_higher() }
   expect pyramid.places == Pyramid.stacked(pyramid.aboard(), pyramid.height()).places
@@ -148,8 +148,8 @@ fn model_climb(pyramid: Pyramid, climber: Acrobat, side: Side) -> (Int, Int) {
   best
 }
 
-test "every climb agrees with a plain model" (moves: List<Move>, side: Side) {
-  pyramid = after(moves)
+test "every climb agrees with a plain model" (changes: List<Change>, side: Side) {
+  pyramid = after(changes)
   for climber in pyramid.aboard() {
     var climbed = copy pyramid
     _ = climbed.climb(climber, side)
@@ -165,10 +165,10 @@ fn lean_once(edit pyramid: Pyramid, side: Side) -> Beat {
 }
 
 test "a beat names just those who climbed, and they can all climb back" (
-  moves: List<Move>,
+  changes: List<Change>,
   side: Side,
 ) {
-  before = after(moves)
+  before = after(changes)
   var pyramid = copy before
   beat = lean_once(edit pyramid, side)
   for one, was in before.places { expect beat.has(one) == (pyramid.places[one] != was) }
@@ -197,9 +197,9 @@ test "a climber who has dropped into the midst of the bottom row goes back up" {
   expect pyramid.climb_back(beat) and sketch(pyramid) == ["Y S", " K", "B       M"]
 }
 
-// Leans left after these moves, loses the fallers, and finds that there's no way back from `shape`.
-fn expect_no_way_back(moves: [Move], fallers: [Acrobat], shape: [Text]) {
-  var pyramid = after(moves)
+// Leans left after these changes, loses the fallers, and finds no way back from `shape`.
+fn expect_no_way_back(changes: [Change], fallers: [Acrobat], shape: [Text]) {
+  var pyramid = after(changes)
   beat = lean_once(edit pyramid, :left)
   pyramid.lose(fallers)
   before = copy pyramid

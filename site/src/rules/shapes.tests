@@ -1,14 +1,14 @@
 // A search of every shape that play can reach. It doesn't keep track of who stands where, so a fall
 // is a model that allows anyone to go, and the rest to land in any order that the game might.
 import ./acrobats { Acrobat }
-import ./loads { Move, after }
+import ./changes { Change, after }
 import ./places { Place, Side }
 import ./pyramid { Pyramid, standing_in }
 
 // The places that are taken, from the floor up, and moved along so that the first is in slot 0.
-type Shape = List<Place>
+type Layout = List<Place>
 
-fn shape_of(places: [Place]) -> Shape {
+fn layout_of(places: [Place]) -> Layout {
   sorted = places.sorted_by(place => (place.row, place.slot))
   sorted.map(place => Place { row: place.row, slot: place.slot - sorted[0].slot })
 }
@@ -38,7 +38,7 @@ fn land(standing: [Place], in_the_air: [Place], edit found: List<List<Place>>) {
 }
 
 // The places that those who are left after a fall may settle into.
-fn landings(survivors: Shape) -> List<List<Place>> {
+fn landings(survivors: Layout) -> List<List<Place>> {
   var standing = List<Place>(), in_the_air = List<Place>(), found = List<List<Place>>()
   for place in survivors {
     if is_open(standing, place) { standing.push(place) } else { in_the_air.push(place) }
@@ -48,20 +48,20 @@ fn landings(survivors: Shape) -> List<List<Place>> {
   found
 }
 
-fn settled(survivors: Shape) -> Set<Shape> { Set.of(landings(survivors).map(shape_of)) }
+fn settled(survivors: Layout) -> Set<Layout> { Set.of(landings(survivors).map(layout_of)) }
 
 test "after any fall, the supported stay put and the rest take the nearest openings" (
-  moves: List<Move>,
+  changes: List<Change>,
   fallers: Set<Acrobat>,
 ) {
-  var pyramid = after(moves)
+  var pyramid = after(changes)
   before = copy pyramid
   survivors = pyramid.aboard().filter(one => not fallers.has(one))
   if survivors.is_empty() { return }
 
   pyramid.lose(pyramid.aboard().filter(one => fallers.has(one)))
-  left = shape_of(survivors.map(one => before.places[one]))
-  expect settled(left).has(shape_of(pyramid.places.values()))
+  left = layout_of(survivors.map(one => before.places[one]))
+  expect settled(left).has(layout_of(pyramid.places.values()))
   expect pyramid.middle() == before.middle()
 
   var standing = List<Place>()
@@ -73,10 +73,10 @@ test "after any fall, the supported stay put and the rest take the nearest openi
 }
 
 // Adds what may come of any one or more of these falling.
-fn add_falls(shape: Shape, edit tried: Set<Shape>, edit found: List<Shape>) {
-  if shape.size == 1 { return }
-  for faller in shape {
-    survivors = shape_of(shape.filter(place => place != faller))
+fn add_falls(layout: Layout, edit tried: Set<Layout>, edit found: List<Layout>) {
+  if layout.size == 1 { return }
+  for faller in layout {
+    survivors = layout_of(layout.filter(place => place != faller))
     if tried.has(survivors) { continue }
     tried.add(survivors)
     for next in settled(survivors) { found.push(next) }
@@ -86,31 +86,31 @@ fn add_falls(shape: Shape, edit tried: Set<Shape>, edit found: List<Shape>) {
 }
 
 // A crouch or a quick stop ends in one of these, and never puts all ten on the floor.
-fn tidy_shapes() -> List<Shape> {
-  var shapes = List<Shape>()
+fn tidy_layouts() -> List<Layout> {
+  var layouts = List<Layout>()
   for count in 1..=10 {
     for height in (if count == 10 { 2 } else { 1 })..=min(count, 6) {
-      shapes.push(shape_of(Pyramid.stacked(Acrobat.all[..count], height).places.values()))
+      layouts.push(layout_of(Pyramid.stacked(Acrobat.all[..count], height).places.values()))
     }
   }
 
-  shapes
+  layouts
 }
 
-fn reachable(with_falls: Bool = true) -> Set<Shape> {
-  var waiting = tidy_shapes()
-  var shapes = Set<Shape>(), tried = Set<Shape>()
-  while waiting.pop() is some(shape) {
-    if shapes.has(shape) { continue }
-    shapes.add(shape)
-    if with_falls { add_falls(shape, edit tried, edit waiting) }
+fn reachable(with_falls: Bool = true) -> Set<Layout> {
+  var waiting = tidy_layouts()
+  var layouts = Set<Layout>(), tried = Set<Layout>()
+  while waiting.pop() is some(layout) {
+    if layouts.has(layout) { continue }
+    layouts.add(layout)
+    if with_falls { add_falls(layout, edit tried, edit waiting) }
     for side in Side.all {
-      var pyramid = standing_in(shape)
-      if pyramid.lean(side) { waiting.push(shape_of(pyramid.places.values())) }
+      var pyramid = standing_in(layout)
+      if pyramid.lean(side) { waiting.push(layout_of(pyramid.places.values())) }
     }
   }
 
-  shapes
+  layouts
 }
 
 // The most that there can be between the middles of the two outermost acrobats.
@@ -119,8 +119,8 @@ pub const widest_span = 540
 test "no shape that play can reach is wider than ten in a row" {
   set_time_limit(120s)
   var widest = 0
-  for shape in reachable() {
-    xs = shape.map(place => place.x())
+  for layout in reachable() {
+    xs = layout.map(place => place.x())
     widest = max(widest, (xs.max() else 0) - (xs.min() else 0))
   }
 
@@ -142,20 +142,20 @@ fn footing_of(places: [Place], kept: [Int]) -> Footing {
 }
 
 // Every way for the rest to stand on this bottom row.
-fn stackings(footing: Footing) -> Set<Shape> {
-  var shapes = Set.of([footing.floor.map(slot => Place { row: 0, slot })])
+fn stackings(footing: Footing) -> Set<Layout> {
+  var layouts = Set.of([footing.floor.map(slot => Place { row: 0, slot })])
   for _ in 0..footing.above {
-    var taller = Set<Shape>()
-    for shape in shapes {
-      for place in shape.flat_map(lower => lower.places_above()) {
-        if not shape.has(place) { taller.add(shape_of(shape + [place])) }
+    var taller = Set<Layout>()
+    for layout in layouts {
+      for place in layout.flat_map(lower => lower.places_above()) {
+        if not layout.has(place) { taller.add(layout_of(layout + [place])) }
       }
     }
 
-    shapes = taller
+    layouts = taller
   }
 
-  shapes
+  layouts
 }
 
 // Any who have dropped into the bottom row may go back up, if that leaves its middle where it is.
@@ -175,16 +175,16 @@ fn add_risings(footing: Footing, edit found: Set<Footing>) {
 
 // Adds the bottom rows that may come of any one or more of these falling.
 fn add_footings(
-  shape: Shape,
+  layout: Layout,
   kept: [Int],
-  edit tried: Set<(Shape, List<Int>)>,
+  edit tried: Set<(Layout, List<Int>)>,
   edit found: Set<Footing>,
 ) {
-  if shape.size == 1 { return }
-  for faller in shape {
-    rest = shape.filter(place => place != faller)
+  if layout.size == 1 { return }
+  for faller in layout {
+    rest = layout.filter(place => place != faller)
     still = kept.filter(slot => faller != Place { row: 0, slot }).map(slot => slot - rest[0].slot)
-    survivors = shape_of(rest)
+    survivors = layout_of(rest)
     if tried.has((survivors, still)) { continue }
     tried.add((survivors, still))
     for places in landings(survivors) { found.add(footing_of(places, still)) }
@@ -195,10 +195,10 @@ fn add_footings(
 
 test "nor is any that taking back a beat can lead to" {
   set_time_limit(120s)
-  var footings = Set<Footing>(), tried = Set<(Shape, List<Int>)>(), widest = 0
-  for shape in reachable(with_falls: false) {
-    floor = shape.filter(place => place.row == 0).map(place => Int(place.slot))
-    add_footings(shape, floor, edit tried, edit footings)
+  var footings = Set<Footing>(), tried = Set<(Layout, List<Int>)>(), widest = 0
+  for layout in reachable(with_falls: false) {
+    floor = layout.filter(place => place.row == 0).map(place => Int(place.slot))
+    add_footings(layout, floor, edit tried, edit footings)
   }
 
   var done = Set<Footing>()
@@ -207,10 +207,10 @@ test "nor is any that taking back a beat can lead to" {
       if done.has(footing) { continue }
       done.add(footing)
       add_risings(footing, edit footings)
-      for shape in stackings(footing) {
-        xs = shape.map(place => place.x())
+      for layout in stackings(footing) {
+        xs = layout.map(place => place.x())
         widest = max(widest, (xs.max() else 0) - (xs.min() else 0))
-        add_footings(shape, footing.kept, edit tried, edit footings)
+        add_footings(layout, footing.kept, edit tried, edit footings)
       }
     }
   }

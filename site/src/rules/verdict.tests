@@ -1,5 +1,5 @@
 import ./acrobats { Acrobat }
-import ./loads { Move, after }
+import ./changes { Change, after }
 
 test "a shape is named for how it looks" {
   expect shape_of(after([])) == :great_pyramid
@@ -23,11 +23,11 @@ test "each star has its own limit" {
 }
 
 test "a shape is named just as well on either side, and at the edges of each name" {
-  lean = Move.lean(each(:left, :right))
+  lean = Change.lean(each(:left, :right))
   expect shape_of(after([lean, lean])) == :leaning_tower
 
   // Two beats to the right leave the upper rows just half a place over, which isn't yet lopsided.
-  right = Move.lean(:right)
+  right = Change.lean(:right)
   expect shape_of(after([:crouch, right, right])) == :haystack
   expect shape_of(after([:crouch, right, right, right])) == :landslide
 

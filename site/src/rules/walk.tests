@@ -1,9 +1,9 @@
 import ../words
 import ./bodies { Stance, body_half_width }
 import ./caller { DayNumber }
+import ./changes { Change, after }
 import ./house { doorway_count, half_width }
 import ./leeway { Leeway }
-import ./loads
 import ./places { Place, place_width }
 import ./pyramid { standing_in }
 import ./shapes { widest_span }
@@ -179,7 +179,7 @@ test "a fall records how, where and when it happened" {
 }
 
 test "when weight and a doorway tell in the same step, each takes only its own" {
-  var walk = walk_with(loads.after([:stack_higher, :stack_higher]), rooms_passed: 1)
+  var walk = walk_with(after([:stack_higher, :stack_higher]), rooms_passed: 1)
   _ = hold(edit walk, Controls {}, 4000)
   walk.gait = Gait(walk.wall())
   var unmarked = copy walk
@@ -208,7 +208,7 @@ test "climbers keep climbing toward a side wall, and the troupe is pushed clear 
   for _ in 0..3 { expect walk.perform(:lean(:left)) == :climbed }
 
   _ = hold(edit walk, Controls {}, 20)
-  expect walk.pyramid == loads.after(List.filled(3, loads.Move.lean(:left)))
+  expect walk.pyramid == after(List.filled(3, Change.lean(:left)))
   expect walk.gait.stance.x == -160.0
 }
 
@@ -252,12 +252,12 @@ test "a lean that's held goes on climbing to that side, a beat at a time" {
   lean = each(Side.all)
   var walk = Walk(:postie)
   expect walk.perform(:lean(lean)) == :climbed
-  expect walk.pyramid == loads.after([:lean(lean)])
+  expect walk.pyramid == after([:lean(lean)])
   expect hold(edit walk, Controls { lean }, 440).is_empty()
   expect hold(edit walk, Controls { lean }, 20) == [:climbed]
   expect hold(edit walk, Controls { lean }, 360).is_empty()
   expect hold(edit walk, Controls { lean }, 20) == [:climbed]
-  expect walk.pyramid == loads.after([:lean(lean), :lean(lean), :lean(lean)])
+  expect walk.pyramid == after([:lean(lean), :lean(lean), :lean(lean)])
 }
 
 test "a crouch takes off a row and a quick stop adds one, however few are aboard" {
@@ -289,10 +289,10 @@ fn where_it_stands(walk: Walk) -> F64 {
 }
 
 test "whoever has fallen, no tap carries the bottom row sideways" (
-  moves: List<loads.Move>,
+  changes: List<Change>,
   taps: List<Move>,
 ) {
-  pyramid = loads.after(moves)
+  pyramid = after(changes)
   if pyramid.places.is_empty() { return }
   var walk = walk_with(pyramid)
   for tap in taps {
@@ -307,7 +307,7 @@ test "whoever has fallen, no tap carries the bottom row sideways" (
 test "any shape can be steered from wall to wall and no further, even the widest" {
   widest =
     standing_in([Place { row: 0, slot: 0 }, Place { row: 0, slot: widest_span / place_width }])
-  leaning = loads.after([:crouch, :crouch, :lean(:left), :lean(:left), :lean(:left)])
+  leaning = after([:crouch, :crouch, :lean(:left), :lean(:left), :lean(:left)])
   var walk = walk_with(each(widest, leaning, Pyramid.rehearsal()))
   for steer in [-1, 1, -1] {
     _ = hold(edit walk, Controls { steer }, 3200)
@@ -392,10 +392,10 @@ fn fumble_along(take walk: Walk, fumbles: [Fumble]) {
 }
 
 test "no shape is ever stuck, since steering finds a gap for some of the bottom row" (
-  moves: List<loads.Move>,
+  changes: List<Change>,
 ) {
   set_time_limit(120s)
-  pyramid = loads.after(moves)
+  pyramid = after(changes)
   if pyramid.places.is_empty() { return }
   for visitor in [Visitor.neighbor, :impresario] {
     for rooms_passed in 0..doorway_count(visitor.route()) {
@@ -504,9 +504,9 @@ test "the sign tells the truth in every room, for every height and lean" {
   }
 }
 
-test "the sign tells the truth whoever has fallen" (moves: List<loads.Move>, room: Room) {
+test "the sign tells the truth whoever has fallen" (changes: List<Change>, room: Room) {
   set_time_limit(120s)
-  pyramid = loads.after(moves)
+  pyramid = after(changes)
   if not pyramid.places.is_empty() { check_advice(pyramid, room) }
 }
 
@@ -548,9 +548,9 @@ test "obeying the linen room's sign leads from any shape to one that fits" {
   }
 }
 
-test "and it does so whoever has fallen" (moves: List<loads.Move>) {
+test "and it does so whoever has fallen" (changes: List<Change>) {
   set_time_limit(120s)
-  pyramid = loads.after(moves)
+  pyramid = after(changes)
   if not pyramid.places.is_empty() { obey_the_sign(pyramid) }
 }
 
