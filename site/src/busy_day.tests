@@ -5,6 +5,7 @@ import ./player {
 }
 import ./rules/caller { Caller }
 import ./rules/expert { Expert }
+import ./rules/places { Side }
 
 with test_tabs
 
@@ -103,7 +104,7 @@ fn choices(tab: BrowserTab) -> List<Text> { tab.texts(css(".choices button")) }
 fn missed(tab: BrowserTab) -> List<Text> { tab.texts(css(".demands li:not(.earned)")) }
 
 // Opens the door to the tower day's first caller, in four rows with these leans, at this time.
-fn answer(tab: BrowserTab, leans: Str, at_ms: Int) {
+fn answer(tab: BrowserTab, leans: [Side], at_ms: Int) {
   var expert = begin_day(tab, tower_day)
   expert.reach(:hall)
   expert.line_up(4, leans, 0.0)
@@ -118,7 +119,7 @@ fn answer(tab: BrowserTab, leans: Str, at_ms: Int) {
 test "a caller is pleased while the clock still shows the limit" {
   set_time_limit(120s)
   tab = open_tab("/")
-  answer(tab, "dd", 60_900)
+  answer(tab, [:right, :right], 60_900)
   expect text(tab, ".tally") == "10 of 10 aboard, in 1:00" and tab.count(css(".stars")) == 0
   expect tab.texts(css(".demands li"))
     == ["Met: Seven or more aboard", "Met: Answered in time", "Met: Posed as the Leaning Tower"]
@@ -131,12 +132,12 @@ test "a caller is pleased while the clock still shows the limit" {
 
 test "a second late, or in the wrong pose, the day ends with none pleased" {
   set_time_limit(120s)
-  (leans, at_ms, miss, greeting) = each(
-    ("dd", 61_100, "Missed: Answered in time", "I’d already filled in the card."),
-    ("d", 35_000, "Missed: Posed as the Leaning Tower", "I asked for the Leaning Tower."),
+  (beats, at_ms, miss, greeting) = each(
+    (2, 61_100, "Missed: Answered in time", "I’d already filled in the card."),
+    (1, 35_000, "Missed: Posed as the Leaning Tower", "I asked for the Leaning Tower."),
   )
   tab = open_tab("/")
-  answer(tab, leans, at_ms)
+  answer(tab, List.filled(beats, Side.right), at_ms)
   expect missed(tab) == [miss] and tab.has_text(css("blockquote"), greeting)
   expect text(tab, ".outcome")
     == "The postie is disappointed, and the day is over. Day 8: 0 pleased so far."
@@ -200,7 +201,7 @@ test "seven can please, and the two who fell then sit out in place of the one wh
   set_time_limit(120s)
   tab = open_tab("/")
   var expert = second_call(tab)
-  expert.line_up(5, "", 20.0)
+  expert.line_up(5, [], 20.0)
   expert.walk_on()
   expert.please()
   follow(tab, edit expert)
@@ -216,7 +217,7 @@ test "six go on to the door, and the day ends there" {
   set_time_limit(120s)
   tab = open_tab("/")
   var expert = second_call(tab)
-  expert.line_up(5, "a", 20.0)
+  expert.line_up(5, [:left], 20.0)
   expert.walk_on()
   expert.please()
   follow(tab, edit expert)

@@ -136,7 +136,7 @@ test "on a small phone, a caller's verdict, the way on and the troupe are in sig
   tab = open_tab("/")
   var expert = begin_day(tab, 8)
   if not is_pleased {
-    expert.line_up(5, "", -30.0)
+    expert.line_up(5, [], -30.0)
     expert.walk_on()
   }
 
@@ -187,7 +187,7 @@ test "so is the verdict of the caller with the longest name, whoever fell or sat
   var expert = begin_day(tab, 7)
   for number in 1..=2 {
     if number == 2 {
-      if is_pleased { expert.line_up(4, "", 0.0) } else { expert.line_up(3, "d", -20.0) }
+      if is_pleased { expert.line_up(4, [], 0.0) } else { expert.line_up(3, [:right], -20.0) }
       expert.walk_on()
     }
 
@@ -197,7 +197,7 @@ test "so is the verdict of the caller with the longest name, whoever fell or sat
   }
 
   if is_pleased {
-    expert.line_up(5, "", 20.0)
+    expert.line_up(5, [], 20.0)
     expert.walk_on()
     expert.please()
     follow(tab, edit expert)

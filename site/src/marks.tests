@@ -179,7 +179,7 @@ test "at either wall of the front hall, nobody has a ✕ or looks worried, and a
   tab = open_tab("/")
   var expert = if is_busy { begin_day(tab, 8) } else { begin_walk(tab, :postie) }
   expert.reach(:hall)
-  expert.line_up(4, "", 0.0)
+  expert.line_up(4, [], 0.0)
   follow(tab, edit expert)
   play(tab, "{wall}*40 up*40", () => {
     expect marked(tab, "misfit") == [] and looking(tab, "worried") == []
@@ -193,7 +193,7 @@ test "in the front hall, six rows have no ✕ or outline, but Bruno still trembl
   tab = open_tab("/")
   var expert = begin_walk(tab, :postie)
   expert.reach(:hall)
-  expert.line_up(6, "", 0.0)
+  expert.line_up(6, [], 0.0)
   follow(tab, edit expert)
   hold(tab, "right", 2s)
   expect marked(tab, "misfit") == [] and tab.count(css(".guide")) == 0

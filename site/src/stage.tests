@@ -251,7 +251,7 @@ test "in any window, a busy day's longest signs cover nothing, wherever the trou
 
   // The second caller on this day wishes for the pose with the longest name and recipe.
   var expert = begin_day(tab, 7)
-  expert.line_up(3, "d", -20.0)
+  expert.line_up(3, [:right], -20.0)
   expert.walk_on()
   expert.please()
   follow(tab, edit expert)
@@ -259,7 +259,7 @@ test "in any window, a busy day's longest signs cover nothing, wherever the trou
   expect tab.is_visible("Sitting out: Olga, Magda and Lola.") and crowded(tab) == []
 
   expert.reach(:hall)
-  expert.line_up(4, "aa", 0.0)
+  expert.line_up(4, [:left, :left], 0.0)
   follow(tab, edit expert)
   expect tab.is_visible("Now: the Leaning Tower") and crowded(tab) == []
 }
@@ -300,7 +300,7 @@ test "on the stairs, the news of who didn't fit the landing's doorway covers no 
   tab = open_tab("/")
   var expert = begin_walk(tab, :postie)
   expert.reach(:landing)
-  expert.line_up(4, "", -60.0)
+  expert.line_up(4, [], -60.0)
   expert.walk_on()
   follow(tab, edit expert)
   play(tab, "up*54", () => {

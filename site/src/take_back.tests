@@ -145,7 +145,7 @@ test "on a busy day the sign follows, and no beat outlasts its call" {
   tab = open_tab("/")
   var expert = begin_day(tab, 8)
   expert.reach(:hall)
-  expert.line_up(4, "dd", 0.0)
+  expert.line_up(4, [:right, :right], 0.0)
   follow(tab, edit expert)
   expect tab.is_visible("Now: the Leaning Tower")
   for (move, pose) in [(Move.take_back, "Haystack"), (Move.lean(:right), "Leaning Tower")] {

@@ -1,35 +1,23 @@
-import ./changes { Change, after }
+import ./changes { Change, after, changes_to }
 import ./house { Room }
 import ./outlines { Outline }
+import ./ways { way_through }
 
-// What each room's hint says to do, starting from a tidy pyramid of four rows, and where to stand.
-fn solution(room: Room) -> (List<Change>, F64) {
-  (left, right) = (Change.lean(:left), Change.lean(:right))
-  match room {
-    :studio => ([], 80.0)
-    :attic => ([:crouch], -15.0)
-    :linen_room => ([:stack_higher], -70.0)
-    :landing => ([right, right], 26.0)
-    :stairs => ([left, left, left], 0.0)
-    :library => ([:crouch, :crouch], 0.0)
-    :conservatory => ([], -50.0)
-    :dining_room => ([:crouch, right, right, right], 53.0)
-    :gallery => ([:stack_higher, :stack_higher], 0.0)
-    :music_room => ([:stack_higher, right, right, right, right], -62.0)
-    :hall => ([], 0.0)
-  }
+fn changes_for(room: Room) -> List<Change> {
+  (rows, leans, _) = way_through(room, 10)
+  changes_to(rows, leans)
 }
 
 test "all ten fit through each doorway as its hint says, with room to spare" {
   room = each(Room.all)
-  (changes, x) = solution(room)
+  (_, _, x) = way_through(room, 10)
   for slip in [-15.0, 0.0, 15.0] {
-    expect misfits(after(changes), Stance { x: x + slip }, room.doorway()).is_empty()
+    expect misfits(after(changes_for(room)), Stance { x: x + slip }, room.doorway()).is_empty()
   }
 }
 
 test "where a hint asks for a new shape, steering alone isn't enough" {
-  room = each(Room.all.filter(one => not solution(one).0.is_empty()))
+  room = each(Room.all.filter(one => not changes_for(one).is_empty()))
   for x in -320..=320 by 2 {
     expect not misfits(Pyramid.rehearsal(), Stance { x: F64(x) }, room.doorway()).is_empty()
   }

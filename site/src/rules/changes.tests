@@ -19,3 +19,9 @@ pub fn after(changes: [Change]) -> Pyramid {
 
   pyramid
 }
+
+// What takes the rehearsal's four rows to this many, and then leans them.
+pub fn changes_to(rows: Int, leans: [Side]) -> List<Change> {
+  restacking = if rows < 4 { Change.crouch } else { :stack_higher }
+  List.filled((rows - 4).abs(), restacking) + leans.map(side => Change.lean(side))
+}

@@ -1,48 +1,19 @@
-// A player who knows the way through every room, with any seven or more. It plays at 20 frames a
-// second and taps five times a second at most, and notes what it does for a page test to repeat.
+// A player who knows the way through every room, with any seven or more. It taps five times a
+// second at most, and notes what it does for a page test to repeat at 20 frames a second.
 import ./caller { Pose }
 import ./gait { Controls }
 import ./house { Room }
+import ./places { Side }
+import ./strain { Step }
+import ./visitors { Visitor }
 import ./walk { Move, Walk }
+import ./ways { way_through, way_to_pose }
 
 pub type Input = tap(Move) | frame(Controls)
-pub data Expert { walk: Walk, inputs: List<Input> = [] }
-
-// The rows, the leans as the keys that make them, and where to stand.
-table way_through(room: Room, aboard: Int) -> (Int, Str, F64) {
-  :studio       | _     => (4, "", 80.0)
-  :attic        | _     => (3, "", -15.0)
-  :linen_room   | _     => (5, "", -70.0)
-  :landing      | 7     => (4, "", 75.0)
-  :landing      | 8     => (4, "dd", 45.0)
-  :landing      | 9     => (3, "dd", 0.0)
-  :landing      | _     => (4, "dd", 26.0)
-  :stairs       | 7..=8 => (3, "", -5.0)
-  :stairs       | 9     => (4, "aa", 0.0)
-  :stairs       | _     => (4, "aaa", 0.0)
-  :library      | _     => (2, "", 0.0)
-  :conservatory | _     => (4, "", -50.0)
-  :dining_room  | 10    => (3, "ddd", 53.0)
-  :dining_room  | _     => (3, "ddd", 23.0)
-  :gallery      | 10    => (6, "", 0.0)
-  :gallery      | _     => (5, "", 0.0)
-  :music_room   | 7..=8 => (4, "", -62.0)
-  :music_room   | 9     => (5, "adddd", -62.0)
-  :music_room   | _     => (5, "dddd", -62.0)
-  :hall         | _     => (4, "", 0.0)
-}
-
-table way_to_pose(pose: Pose) -> (Int, Str) {
-  :great_pyramid => (4, "")
-  :haystack      => (3, "")
-  :hedge         => (2, "")
-  :chimney       => (5, "")
-  :landslide     => (2, "aa")
-  :leaning_tower => (4, "aa")
-}
+pub data Expert { walk: Walk, frame_ms: Step = 50, inputs: List<Input> = [] }
 
 pub fn Expert.frame(edit self, controls: Controls) {
-  _ = @walk.advance(controls, 50)
+  _ = @walk.advance(controls, @frame_ms)
   @inputs.push(:frame(controls))
 }
 
@@ -59,18 +30,17 @@ fn Expert.head_for(edit self, x: F64) {
 
 fn Expert.tap_on_the_way(edit self, move: Move, x: F64) {
   @tap(move)
-  for _ in 0..if move == :stop { 8 } else { 4 } { @head_for(x) }
+  pause_ms = if move == :stop { 400 } else { 200 }
+  for _ in 0..pause_ms / @frame_ms { @head_for(x) }
 }
 
 // Crouches at once, to rest whoever bore the last shape, and makes this one as late as it can.
-pub fn Expert.line_up(edit self, rows: Int, leans: Str, x: F64) {
+pub fn Expert.line_up(edit self, rows: Int, leans: [Side], x: F64) {
   @tap_on_the_way(:crouch, x)
   while @walk.pyramid.height() > min(rows, 4) { @tap_on_the_way(:crouch, x) }
   while @walk.gait.distance < @walk.wall() - 400.0 { @head_for(x) }
   while @walk.pyramid.height() < rows { @tap_on_the_way(:stop, x) }
-  for key in leans.chars {
-    @tap_on_the_way(:lean(if key == 'a' { :left } else { :right }), x)
-  }
+  for side in leans { @tap_on_the_way(:lean(side), x) }
 }
 
 // Walks through the next doorway, or opens the front door.
@@ -107,4 +77,11 @@ pub fn Expert.please(edit self) {
 
 pub fn Expert.wait_until(edit self, ms: Int) {
   while @walk.elapsed_ms < ms { @frame(Controls {}) }
+}
+
+// The walk to this visitor, once the door has opened on the Great Pyramid.
+pub fn answered(visitor: Visitor, frame_ms: Step = 50) -> Walk {
+  var expert = Expert { walk: Walk(visitor), frame_ms }
+  expert.answer_in(:great_pyramid)
+  expert.walk
 }

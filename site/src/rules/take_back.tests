@@ -1,10 +1,11 @@
 // Taking back the beats of a lean, in the course of a walk.
 import ./acrobats { Acrobat }
 import ./caller { Caller }
+import ./expert { answered }
 import ./gait { Controls }
 import ./places { Place, Side }
 import ./pyramid { sketch }
-import ./walk { Event, Leaning, Move, Walk, go_there_and_back, hold, play_well, walk_through }
+import ./walk { Event, Leaning, Move, Walk, go_there_and_back, hold, walk_through }
 
 fn tap(edit walk: Walk, moves: [Move]) {
   for move in moves { _ = walk.perform(move) }
@@ -96,7 +97,7 @@ test "a beat that a fall has cut off stays, but later ones are still taken back"
 }
 
 test "nothing is taken back once the door is open" {
-  var walk = play_well(:postie)
+  var walk = answered(:postie)
   before = copy walk
   expect walk.perform(:take_back) is none and walk == before
 }

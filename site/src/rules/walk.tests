@@ -2,6 +2,7 @@ import ../words
 import ./bodies { Stance, body_half_width }
 import ./caller { DayNumber }
 import ./changes { Change, after }
+import ./expert { answered }
 import ./house { doorway_count, half_width }
 import ./leeway { Leeway }
 import ./places { Place, place_width }
@@ -52,44 +53,9 @@ fn walk_with(pyramid: Pyramid, visitor: Visitor = :postie, rooms_passed: Int = 0
   walk
 }
 
-// How a player who reads the hints takes a room: the rows, the beats of lean to the right, and
-// where to stand.
-table plan(room: Room) -> (Int, Int, F64) {
-  :studio       => (4, 0, 80.0)
-  :attic        => (3, 0, -15.0)
-  :linen_room   => (5, 0, -70.0)
-  :landing      => (4, 2, 26.0)
-  :stairs       => (4, -3, 0.0)
-  :library      => (2, 0, 0.0)
-  :conservatory => (4, 0, -50.0)
-  :dining_room  => (3, 3, 53.0)
-  :gallery      => (6, 0, 0.0)
-  :music_room   => (5, 4, -62.0)
-  :hall         => (4, 0, 0.0)
-}
-
-pub fn play_well(visitor: Visitor) -> Walk {
-  var walk = Walk(visitor)
-  for room in visitor.route() {
-    (height, lean, x) = plan(room)
-    restack(edit walk, min(height, 5))
-    steer_to(edit walk, x)
-    while walk.gait.distance < walk.wall() - 300.0 { _ = walk.advance(forward, 20) }
-    if height == 6 { restack(edit walk, 6) }
-    for _ in 0..lean.abs() {
-      _ = walk.perform(:lean(if lean < 0 { :left } else { :right }))
-      _ = hold(edit walk, Controls {}, 300)
-    }
-
-    _ = walk_through(edit walk)
-  }
-
-  walk
-}
-
 test "every visitor can be reached with all ten aboard, and time to spare" {
   visitor = each(Visitor.all)
-  walk = play_well(visitor)
+  walk = answered(visitor, frame_ms: each(20, 50))
   expect walk.has_arrived and walk.falls.is_empty()
   expect walk.elapsed_ms < visitor.patience_seconds * 650
 }
@@ -338,7 +304,7 @@ test "the bell rings just once each time, at any frame rate" {
 }
 
 test "nothing changes once the door is open" {
-  walk = play_well(:postie)
+  walk = answered(:postie)
   var later = copy walk
   expect later.perform(:crouch) is none and later.advance(forward, 50).is_empty()
   expect later == walk
