@@ -5,7 +5,8 @@ import ./expert { answered }
 import ./gait { Controls }
 import ./places { Place, Side }
 import ./pyramid { sketch }
-import ./walk { Event, Leaning, Move, Walk, go_there_and_back, hold, walk_through }
+import ./walk { Event, Leaning, Move, Walk, go_there_and_back }
+import ./walking { Absent, Axis, hold, troupe_without, walk_through }
 
 fn tap(edit walk: Walk, moves: [Move]) {
   for move in moves { _ = walk.perform(move) }
@@ -20,11 +21,10 @@ fn take_all_back(edit walk: Walk) -> Int {
 }
 
 test "any run of beats, taken straight back, leaves everyone where they began" (
-  absent: (Acrobat?, Acrobat?, Acrobat?),
+  absent: Absent,
   sides: List<Side>,
 ) {
-  troupe = Acrobat.all.filter(one => not [absent.0, absent.1, absent.2].has(one))
-  start = Walk.to_caller(Caller.first(1), troupe)
+  start = Walk.to_caller(Caller.first(1), troupe_without(absent))
   var walk = copy start
   beats = sides.count(side => walk.perform(:lean(side)) == :climbed)
   expect take_all_back(edit walk) == beats and walk.pyramid == start.pyramid
@@ -135,8 +135,6 @@ fn model_take_back(edit seen: List<(Places, Places)>, now: Places) -> Places {
 
   now
 }
-
-type Axis = Int where -1 <= it <= 1
 
 type Act =
   | taps(List<Side>)

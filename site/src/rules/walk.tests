@@ -1,49 +1,12 @@
-import ../words
-import ./bodies { Stance, body_half_width }
+import ./bodies { body_half_width }
 import ./caller { DayNumber }
 import ./changes { Change, after }
 import ./expert { answered }
 import ./house { doorway_count, half_width }
-import ./leeway { Leeway }
 import ./places { Place, place_width }
 import ./pyramid { standing_in }
 import ./shapes { widest_span }
-
-const forward = Controls { stride: 1 }
-
-pub fn hold(edit walk: Walk, controls: Controls, ms: Int) -> List<Event> {
-  var events = List<Event>()
-  for _ in 0..ms / 20 { events += walk.advance(controls, 20) }
-
-  events
-}
-
-pub fn walk_through(edit walk: Walk) -> List<Event> {
-  room = walk.rooms_passed
-  var events = List<Event>()
-  for _ in 0..500 {
-    if walk.rooms_passed > room or walk.has_arrived { break }
-    events += walk.advance(forward, 20)
-  }
-
-  events.filter(event => event != :rang)
-}
-
-fn steer_to(edit walk: Walk, x: F64) {
-  while (walk.gait.stance.x - x).abs() > 10.0 {
-    _ = walk.advance(Controls { steer: if x > walk.gait.stance.x { 1 } else { -1 } }, 20)
-  }
-}
-
-fn restack(edit walk: Walk, height: Int) {
-  // A crouch or a stop also tidies away an earlier lean.
-  if walk.pyramid.height() >= height { _ = walk.perform(:crouch) }
-  while walk.pyramid.height() > height { _ = walk.perform(:crouch) }
-  while walk.pyramid.height() < height {
-    _ = hold(edit walk, forward, 400)
-    expect walk.perform(:stop) == :stacked
-  }
-}
+import ./walking { Absent, Axis, forward, hold, restack, steer_to, troupe_without, walk_through }
 
 // A walk that has come to this shape, having lost whoever isn't in it.
 fn walk_with(pyramid: Pyramid, visitor: Visitor = :postie, rooms_passed: Int = 0) -> Walk {
@@ -52,6 +15,16 @@ fn walk_with(pyramid: Pyramid, visitor: Visitor = :postie, rooms_passed: Int = 0
   walk.pyramid = pyramid
   walk
 }
+
+// A walk that has come to this room, in this shape.
+pub fn walk_in(room: Room, pyramid: Pyramid) -> Walk {
+  visitor = if Visitor.neighbor.route().has(room) { Visitor.neighbor } else { :impresario }
+  rooms_passed = visitor.route().find(room) else panic("no route has that room")
+  walk_with(pyramid, visitor: visitor, rooms_passed: rooms_passed)
+}
+
+// Steers and sways for a frame, while nobody climbs or falls.
+pub fn glide(edit walk: Walk, controls: Controls) { walk.move_along(controls, 50) }
 
 test "every visitor can be reached with all ten aboard, and time to spare" {
   visitor = each(Visitor.all)
@@ -310,7 +283,6 @@ test "nothing changes once the door is open" {
   expect later == walk
 }
 
-type Axis = Int where -1 <= it <= 1
 type Fumble = tap(Move) | held(stride: Axis, steer: Axis, lean: Side?) | charge
 
 test "however badly it's played, everyone is accounted for" (
@@ -323,12 +295,11 @@ test "however badly it's played, everyone is accounted for" (
 
 test "and so they are on a busy day, whoever sits out" (
   day: DayNumber,
-  absent: (Acrobat?, Acrobat?, Acrobat?),
+  absent: Absent,
   fumbles: List<Fumble>,
 ) {
   set_time_limit(120s)
-  troupe = Acrobat.all.filter(one => not [absent.0, absent.1, absent.2].has(one))
-  fumble_along(Walk.to_caller(Caller.first(day), troupe), fumbles)
+  fumble_along(Walk.to_caller(Caller.first(day), troupe_without(absent)), fumbles)
 }
 
 test "those who sit out aren't in the four rows that set off, and haven't fallen" {
@@ -369,7 +340,7 @@ test "no shape is ever stuck, since steering finds a gap for some of the bottom 
       var has_gap = false
       for steer in List.filled(40, -1) + List.filled(80, 1) {
         if has_gap { break }
-        walk.move_along(Controls { steer }, 50)
+        glide(edit walk, Controls { steer })
         caught = walk.misfits()
         has_gap = pyramid.places.any((one, place) => place.row == 0 and not caught.has(one))
       }
@@ -379,163 +350,9 @@ test "no shape is ever stuck, since steering finds a gap for some of the bottom 
   }
 }
 
-// Steers to each wall to find its reach, and tries the doorway at every unit between the two.
-fn spots_that_fit(take walk: Walk) -> List<F64> {
-  var ends = List<F64>(), spots = List<F64>()
-  for steer in [-1, 1] {
-    for _ in 0..100 { walk.move_along(Controls { steer }, 50) }
-
-    ends.push(walk.gait.stance.x)
-  }
-
-  (doorway, aboard) = (walk.room().doorway(), walk.pyramid.aboard())
-  for step in 0..=(ends[1] - ends[0]).to_int_clamped() {
-    stance = Stance { x: ends[0] + F64(step) }
-    if aboard.all(one => doorway.lets_through(stance.body(walk.pyramid, one))) {
-      spots.push(stance.x)
-    }
-  }
-
-  spots
-}
-
-table usual_hint(room: Room) -> Str {
-  :studio       => "The arch suits a tidy pyramid, four rows high."
-  :attic        => "Mind the beam. Crouch to spread the rows."
-  :linen_room   => "Too wide! Get walking, then stop short to stack higher."
-  :landing      => "Four rows high, then lean right to get round the lamp."
-  :stairs       => "Four rows high, then lean left, out over the banister."
-  :library      => "A very low arch. Crouch until there are just two rows."
-  :conservatory => "The moon gate suits a tidy pyramid, four rows high."
-  :dining_room  => "Three rows high, then lean right, clear of the chandelier."
-  :gallery      => "Six rows high fits between the urns. It won’t hold long!"
-  :music_room   => "Five rows high, then lean far right, out over the piano."
-  :hall         => "Strike a pose, and walk up to the door."
-}
-
-// What the sign may say, which is either of two things if the stretch that fits is very narrow.
-fn true_advice(walk: Walk, spots: [F64]) -> List<Text> {
-  (x, room) = (walk.gait.stance.x, walk.room())
-  if room == :hall { return [usual_hint(room)] }
-  if walk.misfits().is_empty() { return ["That fits. Walk on!"] }
-  if misfits(walk.pyramid, Stance { x }, room.doorway()).is_empty() {
-    return ["That shape fits. Hold steady."]
-  }
-
-  hint = if room == :music_room and walk.pyramid.aboard().size <= 9 {
-    "Keep the bottom row left of the piano."
-  } else if room == :linen_room and walk.pyramid.height() == 6 {
-    "Too tall! Crouch to five rows."
-  } else if room == :linen_room and walk.pyramid.height() == 5 {
-    "Too wide! Five tidy rows would fit."
-  } else {
-    usual_hint(room)
-  }
-
-  nearest = spots.min_by(spot => (spot - x).abs()) else return [hint]
-  steer = "That shape fits. Steer {if nearest < x { "left" } else { "right" }}."
-  if spots.size >= 6 { [steer] } else { [steer, hint] }
-}
-
-fn walk_in(room: Room, pyramid: Pyramid) -> Walk {
-  visitor = if Visitor.neighbor.route().has(room) { Visitor.neighbor } else { :impresario }
-  rooms_passed = visitor.route().find(room) else panic("no route has that room")
-  walk_with(pyramid, visitor: visitor, rooms_passed: rooms_passed)
-}
-
-// Reads the sign as this shape sways across a room and back.
-fn check_advice(pyramid: Pyramid, room: Room) {
-  var walk = walk_in(room, pyramid)
-  (spots, leeway) = (spots_that_fit(walk), Leeway.in_room(room, pyramid))
-  for steer in List.filled(12, -1) + List.filled(24, 1) {
-    expect true_advice(walk, spots).has(words.advice(walk, leeway))
-    for _ in 0..4 {
-      walk.move_along(Controls { steer, lean: if steer < 0 { :left } else { :right } }, 50)
-    }
-  }
-}
-
-test "the sign tells the truth in every room, for every height and lean" {
-  set_time_limit(120s)
-  room = each(Room.all)
-  for height in 2..=6 {
-    for beats in -4..=4 {
-      var pyramid = Pyramid.stacked(Acrobat.all, height)
-      for _ in 0..beats.abs() {
-        _ = pyramid.lean(if beats < 0 { :left } else { :right })
-      }
-
-      check_advice(pyramid, room)
-    }
-  }
-}
-
-test "the sign tells the truth whoever has fallen" (changes: List<Change>, room: Room) {
-  set_time_limit(120s)
-  pyramid = after(changes)
-  if not pyramid.places.is_empty() { check_advice(pyramid, room) }
-}
-
-// Does just what the sign says until the shape fits. That has to change the shape each time, and
-// never build the six rows that nobody can bear.
-fn obey_the_sign(take pyramid: Pyramid) {
-  room = Room.linen_room
-  for _ in 0..6 {
-    said = words.advice(walk_in(room, pyramid), Leeway.in_room(room, pyramid)).lower_ascii()
-    if said.starts_with("that") { return }
-
-    before = copy pyramid
-    if said.contains("stack higher") {
-      pyramid.stack_higher()
-    } else if said.contains("crouch") {
-      pyramid.crouch()
-    } else {
-      expect said.contains("five tidy rows")
-      pyramid = Pyramid.stacked(pyramid.aboard(), 5)
-    }
-
-    expect pyramid.places != before.places and pyramid.height() < 6
-  }
-
-  panic("the sign never led to a shape that fits")
-}
-
-test "obeying the linen room's sign leads from any shape to one that fits" {
-  set_time_limit(120s)
-  count = each(1..=10)
-  for height in (if count == 10 { 2 } else { 1 })..=min(count, 6) {
-    for side in Side.all {
-      var pyramid = Pyramid.stacked(Acrobat.all[..count], height)
-      obey_the_sign(pyramid)
-      for _ in 0..8 {
-        if pyramid.lean(side) { obey_the_sign(pyramid) }
-      }
-    }
-  }
-}
-
-test "and it does so whoever has fallen" (changes: List<Change>) {
-  set_time_limit(120s)
-  pyramid = after(changes)
-  if not pyramid.places.is_empty() { obey_the_sign(pyramid) }
-}
-
-fn in_the_music_room(troupe: [Acrobat], height: Int) -> Walk {
-  walk_with(Pyramid.stacked(troupe, height), visitor: :impresario, rooms_passed: 6)
-}
-
-test "the music room has another hint for fewer than ten" {
-  (count, hint) = each(
-    (9, "Keep the bottom row left of the piano."),
-    (10, "Five rows high, then lean far right, out over the piano."),
-  )
-  walk = in_the_music_room(Acrobat.all[..count], 3)
-  expect words.advice(walk, Leeway.in_room(:music_room, walk.pyramid)) == hint
-}
-
 test "five rows, one beat left and four beats right get any nine past the piano" {
   absent = each(Acrobat.all)
-  var walk = in_the_music_room(Acrobat.all.filter(one => one != absent), 5)
+  var walk = walk_in(:music_room, Pyramid.stacked(Acrobat.all.filter(one => one != absent), 5))
   steer_to(edit walk, -62.0)
   _ = hold(edit walk, forward, 1500)
   for side in [Side.left, :right, :right, :right, :right] { _ = walk.perform(:lean(side)) }
