@@ -1,5 +1,6 @@
 import test_tabs { BrowserTab, css, open_blank_tab, open_tab, wait }
-import ./player { carried, hold, marked, scales, set_off, spot, tap_keys }
+import ./player { hold, set_off, tap_keys }
+import ./readings { carried, marked, scales, spot, text }
 
 with test_tabs
 
@@ -115,8 +116,6 @@ test "everyone who trembles, in any row, strains, has their own dial and is name
   expect tab.count(css(".straining")) == 0 and tab.count(css(".urgent")) == 0
 }
 
-fn time_shown(tab: BrowserTab) -> Text { tab.texts(css("[role=timer] strong")).join("") }
-
 test "two thumbs can walk and stop short, and a cancelled touch lets go" {
   tab = open_blank_tab()
   tab.add_touch_screen()
@@ -155,10 +154,10 @@ test "a pause stops the clock and lets go of the keys" {
   tab.press("escape")
   wait(10s)
   tab.press("s")
-  expect time_shown(tab) == "0:01" and tab.count(css(".scale")) == 4
+  expect text(tab, "[role=timer] strong") == "0:01" and tab.count(css(".scale")) == 4
   tab.click("Carry on")
   wait(4s)
-  expect time_shown(tab) == "0:05" and tab.is_visible("Doorway 1 of 5")
+  expect text(tab, "[role=timer] strong") == "0:05" and tab.is_visible("Doorway 1 of 5")
 }
 
 test "leaving the tab pauses the walk" {
@@ -213,7 +212,7 @@ test "the visitor calls out, and the clock turns red only once it's past the lim
   wait(16s)
   expect tab.texts(css(".commentary")) == ["Ding-dong! “Parcel!”"]
   wait(44500ms)
-  expect time_shown(tab) == "1:00" and tab.count(css(".late")) == 0
+  expect text(tab, "[role=timer] strong") == "1:00" and tab.count(css(".late")) == 0
   wait(1s)
   expect tab.count(css(".late")) == 1
 }

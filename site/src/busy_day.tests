@@ -1,8 +1,7 @@
 // A busy day, played through the page.
 import test_tabs { BrowserTab, css, open_blank_tab, open_tab, role, wait }
-import ./player {
-  begin_day, choose, follow, go_on, hold, marked, scales, set_off, stop_short, tap_keys,
-}
+import ./player { begin_day, choose, follow, go_on, hold, set_off, stop_short, tap_keys }
+import ./readings { marked, scales, text }
 import ./rules/caller { Caller }
 import ./rules/expert { Expert }
 import ./rules/places { Side }
@@ -12,8 +11,6 @@ with test_tabs
 // The first caller's wish on each of these days.
 const tower_day = 8
 const pyramid_day = 24
-
-fn text(tab: BrowserTab, selector: Str) -> Text { tab.texts(css(selector)).join("") }
 
 test "a random day is offered, and begins with the postie" {
   tab = open_tab("/")

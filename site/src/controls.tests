@@ -1,7 +1,7 @@
 // Every key and every button on the screen, followed through to what the page draws.
 import test_tabs { BrowserTab, css, wait }
-import ./player { carried, hold, marked, set_off, spot, tap_keys }
-import ./rules/acrobats { Acrobat }
+import ./player { hold, set_off, tap_keys }
+import ./readings { carried, marked, nearness, spot, spots }
 
 with test_tabs
 
@@ -15,25 +15,22 @@ fn push(tab: BrowserTab, hand: Hand, key: Str, label: Str, time: Duration) {
   tab.pointer_up()
 }
 
-// How large the far wall is drawn, which grows as they walk toward it.
-fn nearness(tab: BrowserTab) -> F64 {
-  transform = tab.attribute(css(".room-studio > g:has(> .gloom)"), "transform") else ""
-  (transform.cut_text("scale(").1 else "").cut(')').0.to_float() else panic("there's no far wall")
-}
+// It's drawn larger as they walk toward it.
+const far_wall = ".room-studio > g:has(> .gloom)"
 
 test "the feet go on, back, left and right" {
   set_time_limit(120s)
   (hand, tab) = (each(Hand.all), set_off())
   tab.set_frame_rate(20)
-  start = nearness(tab)
+  start = nearness(tab, far_wall)
   push(tab, hand, "up", "Walk", 500ms)
-  expect nearness(tab) > start + 0.02
+  expect nearness(tab, far_wall) > start + 0.02
   push(tab, hand, "down", "Back up", 1500ms)
-  expect nearness(tab) == start and carried(tab, "bruno") == 0.0
+  expect nearness(tab, far_wall) == start and carried(tab, "bruno") == 0.0
   push(tab, hand, "left", "Steer left", 500ms)
   expect -65.0 < carried(tab, "bruno") < -50.0
   push(tab, hand, "right", "Steer right", 1s)
-  expect 50.0 < carried(tab, "bruno") < 65.0 and nearness(tab) == start
+  expect 50.0 < carried(tab, "bruno") < 65.0 and nearness(tab, far_wall) == start
 }
 
 test "a lean that's held keeps them climbing to that side, until it's let go" {
@@ -43,9 +40,9 @@ test "a lean that's held keeps them climbing to that side, until it's let go" {
   tab.set_frame_rate(20)
   push(tab, hand, key, label, 650ms)
   expect spot(tab, "pip") == pip
-  shape = Acrobat.all.map(one => spot(tab, one.name))
+  shape = spots(tab)
   wait(1s)
-  expect Acrobat.all.map(one => spot(tab, one.name)) == shape
+  expect spots(tab) == shape
 }
 
 test "a crouch or a stop that's held is just one" {

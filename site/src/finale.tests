@@ -1,8 +1,8 @@
 import test_tabs { BrowserTab, css, open_tab, wait }
 import ./player {
-  begin_day, follow, go_on, hold, is_within, reach_the_hall, set_off, spot, walk_to, windows,
+  begin_day, follow, go_on, hold, is_within, reach_the_hall, set_off, walk_to, windows,
 }
-import ./rules/acrobats { Acrobat }
+import ./readings { spots }
 
 with test_tabs
 
@@ -11,9 +11,9 @@ test "following the hints brings all ten to the door, in the shape that they arr
   tab = set_off()
   tab.set_frame_rate(20)
   reach_the_hall(tab)
-  shape = Acrobat.all.map(one => spot(tab, one.name))
+  shape = spots(tab)
   walk_to(tab, "The Leaning Tower")
-  expect Acrobat.all.map(one => spot(tab, one.name)) == shape
+  expect spots(tab) == shape
   expect tab.has_text(css(".tally"), "10 of 10 aboard") and tab.count(css(".earned")) == 3
   expect tab.count(css(".lost")) == 0
   expect tab.texts(css("blockquote"))

@@ -1,6 +1,7 @@
 // What the visitors call through the door, and what they say when it opens.
-import test_tabs { BrowserTab, css, open_tab, wait }
+import test_tabs { css, open_tab, wait }
 import ./player { begin_day, begin_walk, follow, hold, set_off }
+import ./readings { text }
 
 with test_tabs
 
@@ -21,15 +22,13 @@ test "Mrs. Pruitt calls out at each ring, and repeats her last words once she ha
   }
 }
 
-fn greeting(tab: BrowserTab) -> Text { tab.texts(css("blockquote")).join("") }
-
 test "the impresario was promised more than a soloist, and has no visitor after him" {
   set_time_limit(120s)
   tab = set_off(visitor: "The impresario")
   tab.set_frame_rate(20)
   hold(tab, "up", 34s)
   expect tab.is_visible("The Soloist") and tab.has_text(css(".tally"), "1 of 10 aboard")
-  expect greeting(tab) == "“I was promised ten. And do you live here alone?”"
+  expect text(tab, "blockquote") == "“I was promised ten. And do you live here alone?”"
   expect tab.texts(css("button")) == ["Once more", "Back upstairs"]
 }
 
@@ -43,11 +42,12 @@ test "the postie misses a tenth acrobat on an ordinary walk, but not on a busy d
   follow(tab, edit expert)
   expect tab.is_visible("Left behind: Tiny in the rehearsal room.")
   if is_busy {
-    expect greeting(tab) == "“I only need one of you to sign. Is there a needle in there?”"
+    expect text(tab, "blockquote")
+      == "“I only need one of you to sign. Is there a needle in there?”"
     expect tab.texts(css(".demands li"))
       == ["Met: Seven or more aboard", "Met: Answered in time", "Met: Posed as the Haystack"]
   } else {
-    expect greeting(tab) == "“The label says ten of you. Is there a needle in there?”"
+    expect text(tab, "blockquote") == "“The label says ten of you. Is there a needle in there?”"
     expect tab.texts(css(".stars li"))
       == ["Won: Seven or more aboard", "Missed: All ten aboard", "Won: Answered in time"]
   }
@@ -64,6 +64,6 @@ test "a caller speaks of lateness before too few aboard, and of too few before t
   wait(delay)
   hold(tab, "up", 17s)
   expect tab.is_visible("The Garden Hedge") and tab.has_text(css(".tally"), "4 of 10 aboard")
-  expect tab.count(css(".demands li")) == 3 and tab.texts(css(".earned")).join("") == met
-  expect greeting(tab) == "“{first_words} You could do with a trim.”"
+  expect tab.count(css(".demands li")) == 3 and text(tab, ".earned") == met
+  expect text(tab, "blockquote") == "“{first_words} You could do with a trim.”"
 }

@@ -2,9 +2,9 @@
 import test_tabs { BrowserTab, becomes_true, css, open_tab, wait }
 import ./art/camera { path_of }
 import ./player {
-  begin_day, begin_walk, carried, follow, hold, marked, play, scales, set_off, stop_short, tap_keys,
-  walk_to,
+  begin_day, begin_walk, follow, hold, play, set_off, stop_short, tap_keys, walk_to,
 }
+import ./readings { carried, marked, scales, walk_ms }
 import ./rules/acrobats { Acrobat }
 import ./rules/bodies { Stance }
 import ./rules/changes { Change, after }
@@ -252,9 +252,8 @@ test "the bell gives way to a fall in the same frame, and isn't announced later"
   tab = set_off()
   tab.set_frame_rate(20)
 
-  // The bar counts the walk's own milliseconds. Pip will give way in the 81st frame of trembling.
-  left = "{60_000 - (15_000 - 4050)}"
-  expect becomes_true(12s, () => tab.attribute(css("progress"), "value") == left)
+  // Pip will give way in the 81st frame of trembling.
+  expect becomes_true(12s, () => walk_ms(tab) == 15_000 - 4050)
   tap_keys(tab, "s a a a a")
   wait(4s)
   expect marked(tab, "fallen").is_empty() and not tab.is_visible("Ding-dong! “Parcel!”")
@@ -273,8 +272,7 @@ test "the bell is still announced in a frame in which someone climbs" {
   tab.set_frame_rate(20)
 
   // A held lean's second beat comes 450 ms after its first.
-  left = "{60_000 - (15_000 - 450)}"
-  expect becomes_true(15s, () => tab.attribute(css("progress"), "value") == left)
+  expect becomes_true(15s, () => walk_ms(tab) == 15_000 - 450)
   tab.key_down("d")
   wait(400ms)
   before = scales(tab)[3]

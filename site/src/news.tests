@@ -1,13 +1,12 @@
 // What the page says when someone falls, and for how long.
 import random
 import test_tabs { BrowserTab, becomes_true, css, wait }
-import ./player { marked, pile_up, play, set_off, stop_short, tap_keys }
+import ./player { pile_up, play, set_off, stop_short, tap_keys }
+import ./readings { marked, text, walk_ms }
 import ./rules/acrobats { Acrobat }
 import ./words { names }
 
 with test_tabs
-
-fn commentary(tab: BrowserTab) -> Text { tab.texts(css(".commentary")).join("") }
 
 fn wait_for_fall(tab: BrowserTab, name: Str) {
   expect becomes_true(5s, () => tab.count(css("[data-fallen={name}]")) == 1)
@@ -24,7 +23,7 @@ test "news of a fall shows together with a warning, which outlasts it" {
   wait(1s)
   expect tab.is_visible("Bruno gave way.") and tab.is_visible(warning)
   wait(2s)
-  expect commentary(tab) == warning
+  expect text(tab, ".commentary") == warning
 }
 
 test "the bell doesn't interrupt news of a fall, and isn't kept for later" {
@@ -37,12 +36,12 @@ test "the bell doesn't interrupt news of a fall, and isn't kept for later" {
   expect marked(tab, "fallen").is_empty()
   for time in [250ms, 1050ms, 1s] {
     wait(time)
-    expect commentary(tab) == "Tiny didn’t fit."
+    expect text(tab, ".commentary") == "Tiny didn’t fit."
   }
 
   tab.key_up("up")
   wait(1s)
-  expect commentary(tab) == ""
+  expect text(tab, ".commentary") == ""
 }
 
 test "news of two falls shows oldest first, each for its own time" {
@@ -53,9 +52,9 @@ test "news of two falls shows oldest first, each for its own time" {
   tab.key_down("up")
   wait_for_fall(tab, "pip")
   wait(1400ms)
-  expect commentary(tab) == "Pip gave way. Magda, Sven, Yuki, Lola and Remy didn’t fit."
+  expect text(tab, ".commentary") == "Pip gave way. Magda, Sven, Yuki, Lola and Remy didn’t fit."
   wait(1600ms)
-  expect commentary(tab) == "Magda, Sven, Yuki, Lola and Remy didn’t fit."
+  expect text(tab, ".commentary") == "Magda, Sven, Yuki, Lola and Remy didn’t fit."
 }
 
 test "news of a fall outranks a remark and waits out a pause, but ends with its walk" {
@@ -73,12 +72,7 @@ test "news of a fall outranks a remark and waits out a pause, but ends with its 
   expect tab.is_visible("Pip gave way.")
   tab.press("escape")
   tab.click("Start over")
-  expect commentary(tab) == "Anyone marked ✕ won’t fit through."
-}
-
-// The bar counts the walk's own milliseconds down from a minute.
-fn walk_ms(tab: BrowserTab) -> Int {
-  60_000 - ((tab.attribute(css("progress"), "value") else "").to_int() else panic("there's no bar"))
+  expect text(tab, ".commentary") == "Anyone marked ✕ won’t fit through."
 }
 
 fn having(tab: BrowserTab, mark: Str) -> List<Acrobat> {
@@ -110,16 +104,17 @@ test "in every frame, each fall of the last 2.8 seconds is told, and then just t
     trembling = having(tab, "trembling")
     since = Map.of(trembling, one => (one, since.get(one) else now))
 
-    var due = told.filter(((at_ms, _)) => now - at_ms < 2800).map(((_, text)) => text)
+    var due = told.filter(((at_ms, _)) => now - at_ms < 2800).map(((_, said)) => said)
     if not trembling.is_empty() {
       verb = if trembling.size == 1 { "is" } else { "are" }
       due.push("{names(trembling)} {verb} trembling! Crouch to share the load.")
     }
 
     if due.is_empty() {
-      expect not commentary(tab).contains("gave way") and not commentary(tab).contains("didn’t")
+      expect not text(tab, ".commentary").contains("gave way")
+        and not text(tab, ".commentary").contains("didn’t")
     } else {
-      expect commentary(tab) == due.join(" ")
+      expect text(tab, ".commentary") == due.join(" ")
     }
   })
 
@@ -138,9 +133,9 @@ test "a remark that's made during the news has only what's left of its own time"
   play(tab, "s a a a a *80", () => {})
   wait(1s)
   tab.press("w")
-  expect commentary(tab) == "Pip gave way."
+  expect text(tab, ".commentary") == "Pip gave way."
   wait(2700ms)
-  expect commentary(tab) == "Get walking first, and then stop short."
+  expect text(tab, ".commentary") == "Get walking first, and then stop short."
   wait(100ms)
-  expect commentary(tab) == ""
+  expect text(tab, ".commentary") == ""
 }

@@ -1,6 +1,5 @@
-// What the page tests share: a player's hands and eyes.
-import test_tabs { BoundingBox, BrowserTab, becomes_true, css, open_tab, wait }
-import ./rules/acrobats { Acrobat }
+// How the page tests play the game. readings.tests reads the page back.
+import test_tabs { BoundingBox, BrowserTab, becomes_true, open_tab, wait }
 import ./rules/caller { DayNumber }
 import ./rules/day { first_walk, next_walk }
 import ./rules/expert { Expert }
@@ -98,32 +97,10 @@ pub fn follow(tab: BrowserTab, edit expert: Expert) {
   for key in down { tab.key_up(key) }
 }
 
-// Where an acrobat is drawn within the pyramid.
-pub fn spot(tab: BrowserTab, name: Str) -> Text {
-  style = tab.attribute(css("[data-acrobat={name}]"), "style") else panic("{name} isn't aboard")
-  (_, numbers) = style.cut('(')
-  (numbers else "").cut(')').0.replace("px", "")
-}
-
-// How far steering and sway have carried an acrobat to the right.
-pub fn carried(tab: BrowserTab, name: Str) -> F64 {
-  transform = tab.attribute(css("g:has(> [data-acrobat={name}])"), "transform") else ""
-  transform.replace("translate(", "").cut(' ').0.to_float() else panic("{name} isn't drawn")
-}
-
 pub fn hold(tab: BrowserTab, key: Str, time: Duration) {
   tab.key_down(key)
   wait(time)
   tab.key_up(key)
-}
-
-// The acrobats who have a mark of this kind: "misfit", "trembling" or "fallen".
-pub fn marked(tab: BrowserTab, mark: Str) -> List<Text> {
-  Acrobat.all.map(one => "{one.name}").filter(name => tab.count(css("[data-{mark}={name}]")) > 0)
-}
-
-pub fn scales(tab: BrowserTab) -> List<Int> {
-  tab.texts(css(".scale")).map(text => text.cut(' ').0.to_int() else panic("a scale has no number"))
 }
 
 pub fn tap_keys(tab: BrowserTab, keys: Str) {

@@ -1,9 +1,10 @@
 // What's in front of what, so that the player can always see the troupe and its marks.
 import test_tabs { BoundingBox, BrowserTab, css, open_tab, wait }
 import ./player {
-  begin_day, begin_walk, follow, go_on, hold, is_within, marked, pile_up, play, set_off, stop_short,
+  begin_day, begin_walk, follow, go_on, hold, is_within, pile_up, play, set_off, stop_short,
   tap_keys, walk_to, windows,
 }
+import ./readings { marked, nearness }
 import ./rules/house { Room }
 import ./rules/visitors { Visitor }
 
@@ -76,12 +77,6 @@ test "someone who has fallen in front of the troupe doesn't cover a scale" {
   expect tab.count(css(".scene > :last-child .scale")) == tab.count(css(".scale"))
 }
 
-// The troupe is drawn at a scale of 1, and whatever is nearer is larger.
-fn scale_of(tab: BrowserTab, name: Str) -> F64 {
-  transform = tab.attribute(css(fallen(name)), "transform") else ""
-  (transform.cut_text("scale(").1 else "").cut(')').0.to_float() else panic("{name} has no scale")
-}
-
 test "wherever they fell and wherever the troupe goes, whoever is nearer is in front" {
   set_time_limit(120s)
   tab = set_off()
@@ -96,7 +91,8 @@ test "wherever they fell and wherever the troupe goes, whoever is nearer is in f
   expect marked(tab, "fallen").size >= 2
   for _ in 0..6 {
     hold(tab, "down", 400ms)
-    drawn = marked(tab, "fallen").map(name => (fallen(name), scale_of(tab, name))) + [(riders, 1.0)]
+    drawn = marked(tab, "fallen").map(name => (fallen(name), nearness(tab, fallen(name))))
+      + [(riders, 1.0)]
     for (near, larger) in drawn {
       for (far, smaller) in drawn {
         if larger > smaller { expect is_painted_over(tab, near, far) }

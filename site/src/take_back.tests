@@ -1,17 +1,13 @@
 // Taking back a lean, played through the page.
 import test_tabs { BrowserTab, css, open_blank_tab, open_tab, wait }
-import ./player {
-  begin_day, carried, follow, go_on, hold, marked, reach_the_stairs, scales, set_off, spot,
-  tap_keys, walk_to,
-}
+import ./player { begin_day, follow, go_on, hold, reach_the_stairs, set_off, tap_keys, walk_to }
+import ./readings { carried, marked, scales, spot, spots, walk_ms }
 import ./rules/acrobats { Acrobat }
 import ./rules/walk { Move }
 
 with test_tabs
 
 const remark = "No lean to take back."
-
-fn spots(tab: BrowserTab) -> List<Text> { Acrobat.all.map(one => spot(tab, one.name)) }
 
 fn scales_after(tab: BrowserTab, keys: Str) -> List<Int> {
   tap_keys(tab, keys)
@@ -63,10 +59,6 @@ test "beats to both sides are taken back in turn" {
   expect scales_after(tab, "e") == [139, 220, 207, 124]
 }
 
-fn ms_left(tab: BrowserTab) -> Int {
-  (tab.attribute(css("progress"), "value") else "").to_int() else panic("there's no bar")
-}
-
 // Whether the highest acrobat stands in this row, counting from one.
 fn is_rows_high(tab: BrowserTab, rows: Int) -> Bool {
   heights = spots(tab).map(at => at.cut(' ').1?.to_int() else panic("{at} has no height"))
@@ -78,8 +70,8 @@ test "taking back a beat too far stops the trembling, and the clock runs on" {
   tap_keys(tab, "d d d d")
   wait(1s)
   expect is_rows_high(tab, 5) and marked(tab, "trembling") == ["yuki", "pip"]
-  (before, left) = (spots(tab), ms_left(tab))
-  expect scales_after(tab, "e") == [87, 154, 259, 190] and ms_left(tab) == left and left < 59_100
+  (before, ms) = (spots(tab), walk_ms(tab))
+  expect scales_after(tab, "e") == [87, 154, 259, 190] and walk_ms(tab) == ms and ms > 900
   expect Acrobat.all.filter(one => spot(tab, one.name) != before[Int(one)]) == [:kofi, :sven, :remy]
   wait(50ms)
   expect marked(tab, "trembling").is_empty() and tab.count(css(".urgent")) == 0
