@@ -1,5 +1,5 @@
-import test_tabs { BrowserTab, css, open_blank_tab, open_tab, wait }
-import ./player { hold, set_off, tap_keys }
+import test_tabs { BrowserTab, css, open_tab, wait }
+import ./player { hold, open_by_touch, overload_pip, set_off, tap_keys }
 import ./readings { carried, marked, scales, spot, text }
 
 with test_tabs
@@ -87,7 +87,7 @@ test "under six rows, Bruno trembles before he gives way" {
 
 test "everyone who trembles, in any row, strains, has their own dial and is named in the warning" {
   tab = set_off()
-  tap_keys(tab, "s a a a a")
+  tap_keys(tab, overload_pip)
   wait(1s)
   expect marked(tab, "trembling") == ["pip"]
   expect tab.texts(css(".commentary")) == ["Pip is trembling! Crouch to share the load."]
@@ -117,9 +117,7 @@ test "everyone who trembles, in any row, strains, has their own dial and is name
 }
 
 test "two thumbs can walk and stop short, and a cancelled touch lets go" {
-  tab = open_blank_tab()
-  tab.add_touch_screen()
-  tab.visit("/")
+  tab = open_by_touch()
   tab.tap("The postie")
   tab.finger_down("Walk", 10.0, 10.0)
   wait(400ms)

@@ -1,6 +1,8 @@
 // A busy day, played through the page.
-import test_tabs { BrowserTab, css, open_blank_tab, open_tab, role, wait }
-import ./player { begin_day, choose, follow, go_on, hold, set_off, stop_short, tap_keys }
+import test_tabs { BrowserTab, css, open_tab, role, wait }
+import ./player {
+  begin_day, choose, follow, go_on, hold, mute, open_by_touch, set_off, stop_short, tap_keys,
+}
 import ./readings { marked, scales, text }
 import ./rules/caller { Caller }
 import ./rules/expert { Expert }
@@ -14,7 +16,7 @@ const pyramid_day = 24
 
 test "a random day is offered, and begins with the postie" {
   tab = open_tab("/")
-  tab.store(:local, "muted", "true")
+  mute(tab)
   var offered = Set<Text>()
   for _ in 0..3 {
     offered.add(tab.value("Day"))
@@ -30,7 +32,7 @@ test "a random day is offered, and begins with the postie" {
 
 test "anything but a day's number is refused, and the page says why" {
   tab = open_tab("/")
-  tab.store(:local, "muted", "true")
+  mute(tab)
   tab.type("Day", each("0", "10000", "2.5", "abc", ""))
   if each(true, false) { tab.click("Begin the day") } else { tab.press_in("Day", "enter") }
   expect tab.texts(role(:alert)) == ["A day is a whole number from 1 to 9999."]
@@ -44,10 +46,7 @@ test "anything but a day's number is refused, and the page says why" {
 
 test "a day can be begun by touch on a small phone, where a refusal is in sight" {
   set_time_limit(120s)
-  tab = open_blank_tab()
-  tab.add_touch_screen()
-  tab.resize(320, 568)
-  tab.visit("/")
+  tab = open_by_touch(window: (320, 568))
   tab.type("Day", "0")
   tab.tap("Begin the day")
   expect not tab.overflows_horizontally(css(".poster"))

@@ -1,44 +1,36 @@
 // Every key and every button on the screen, followed through to what the page draws.
-import test_tabs { BrowserTab, css, wait }
-import ./player { hold, set_off, tap_keys }
+import test_tabs { css, wait }
+import ./player { Hand, overload_pip, push, set_off, tap_keys }
 import ./readings { carried, marked, nearness, spot, spots }
 
 with test_tabs
 
-type Hand = keyboard | mouse
-
-fn push(tab: BrowserTab, hand: Hand, key: Str, label: Str, time: Duration) {
-  if hand == :keyboard { return hold(tab, key, time) }
-  tab.point_at(label, 10.0, 10.0)
-  tab.pointer_down()
-  wait(time)
-  tab.pointer_up()
-}
+const hands: List<Hand> = [:own_key, :mouse]
 
 // It's drawn larger as they walk toward it.
 const far_wall = ".room-studio > g:has(> .gloom)"
 
 test "the feet go on, back, left and right" {
   set_time_limit(120s)
-  (hand, tab) = (each(Hand.all), set_off())
+  (hand, tab) = (each(hands), set_off())
   tab.set_frame_rate(20)
   start = nearness(tab, far_wall)
-  push(tab, hand, "up", "Walk", 500ms)
+  push(tab, hand, "Walk", time: 500ms)
   expect nearness(tab, far_wall) > start + 0.02
-  push(tab, hand, "down", "Back up", 1500ms)
+  push(tab, hand, "Back up", time: 1500ms)
   expect nearness(tab, far_wall) == start and carried(tab, "bruno") == 0.0
-  push(tab, hand, "left", "Steer left", 500ms)
+  push(tab, hand, "Steer left", time: 500ms)
   expect -65.0 < carried(tab, "bruno") < -50.0
-  push(tab, hand, "right", "Steer right", 1s)
+  push(tab, hand, "Steer right", time: 1s)
   expect 50.0 < carried(tab, "bruno") < 65.0 and nearness(tab, far_wall) == start
 }
 
 test "a lean that's held keeps them climbing to that side, until it's let go" {
   set_time_limit(120s)
-  (key, label, pip) = each(("a", "Lean left", "-90, -140"), ("d", "Lean right", "90, -140"))
-  (hand, tab) = (each(Hand.all), set_off())
+  (button, pip) = each(("Lean left", "-90, -140"), ("Lean right", "90, -140"))
+  (hand, tab) = (each(hands), set_off())
   tab.set_frame_rate(20)
-  push(tab, hand, key, label, 650ms)
+  push(tab, hand, button, time: 650ms)
   expect spot(tab, "pip") == pip
   shape = spots(tab)
   wait(1s)
@@ -47,22 +39,22 @@ test "a lean that's held keeps them climbing to that side, until it's let go" {
 
 test "a crouch or a stop that's held is just one" {
   set_time_limit(120s)
-  (hand, tab) = (each(Hand.all), set_off())
+  (hand, tab) = (each(hands), set_off())
   tab.set_frame_rate(20)
-  push(tab, hand, "s", "Crouch", 1s)
+  push(tab, hand, "Crouch", time: 1s)
   expect tab.count(css(".scale")) == 5
   tab.key_down("up")
   wait(300ms)
-  push(tab, hand, "w", "Stop short", 1s)
+  push(tab, hand, "Stop short", time: 1s)
   expect tab.count(css(".scale")) == 4
 }
 
 test "a take back that's held is just one" {
   set_time_limit(120s)
-  (hand, tab) = (each(Hand.all), set_off())
+  (hand, tab) = (each(hands), set_off())
   tab.set_frame_rate(20)
   tap_keys(tab, "d d")
-  push(tab, hand, "e", "Take back", 1s)
+  push(tab, hand, "Take back", time: 1s)
   expect spot(tab, "pip") == "60, -210"
 }
 
@@ -81,7 +73,7 @@ test "each button shows the key that presses it" {
 test "a key and the mouse on one button keep it down until both let go" {
   tab = set_off()
   tab.key_down("up")
-  push(tab, :mouse, "up", "Walk", 100ms)
+  push(tab, :mouse, "Walk", time: 100ms)
   expect tab.count(css(".down")) == 1 and tab.name_of(css(".down")) == "Walk"
   tab.key_up("up")
   expect tab.count(css(".down")) == 0
@@ -98,7 +90,7 @@ test "the browser's own shortcuts are left alone, and let go of what's held" {
 
 test "a pause neither uses up a trembling acrobat's time nor gives them more" {
   tab = set_off()
-  tap_keys(tab, "s a a a a")
+  tap_keys(tab, overload_pip)
   wait(3s)
   tab.press("escape")
   wait(10s)
@@ -140,7 +132,7 @@ test "Esc or Enter acts just once however long it's held, whatever it's pressed 
 test "a screen that stutters slows the game, and never cuts the trembling short" {
   tab = set_off()
   tab.set_frame_rate(10)
-  tap_keys(tab, "s a a a a")
+  tap_keys(tab, overload_pip)
   wait(7700ms)
   expect marked(tab, "trembling") == ["pip"] and marked(tab, "fallen").is_empty()
   wait(700ms)
@@ -149,7 +141,7 @@ test "a screen that stutters slows the game, and never cuts the trembling short"
 
 test "starting over lets go of the keys, and keeps the same visitor" {
   tab = set_off(visitor: "Mrs. Pruitt")
-  tap_keys(tab, "s a a a a")
+  tap_keys(tab, overload_pip)
   tab.key_down("up")
   wait(1s)
   tab.click("Pause")

@@ -2,14 +2,16 @@
 import test_tabs { BrowserTab, becomes_true, css, open_tab, wait }
 import ./art/camera { path_of }
 import ./player {
-  begin_day, begin_walk, follow, hold, play, set_off, stop_short, tap_keys, walk_to,
+  begin_day, begin_walk, follow, hold, key_for, overload_pip, play, set_off, stop_short, tap_keys,
+  walk_to,
 }
 import ./readings { carried, marked, scales, walk_ms }
 import ./rules/acrobats { Acrobat }
 import ./rules/bodies { Stance }
-import ./rules/changes { Change, after }
+import ./rules/changes { after, changes_to }
 import ./rules/house { Room, doorway_count }
 import ./rules/loads { loads }
+import ./rules/places { Side }
 import ./rules/visitors { Visitor }
 
 with test_tabs
@@ -20,33 +22,19 @@ fn looking(tab: BrowserTab, mood: Str) -> List<Text> {
     .map(one => "{one.name}")
 }
 
-table key_for(change: Change) -> Str {
-  :crouch       => "s"
-  :lean(:left)  => "a"
-  :lean(:right) => "d"
-  else          => "w"
-}
-
 test "in every lean of every height, the marks, the warning and the scales show the true loads" {
   set_time_limit(120s)
-  stacking = each(
-    [Change.crouch, :crouch][..],
-    [Change.crouch],
-    [],
-    [Change.stack_higher],
-    [Change.stack_higher, :stack_higher],
-  )
-  lean = Change.lean(each(:left, :right))
+  (rows, side) = (each(2..=6), each(Side.all))
   tab = set_off()
   tab.set_frame_rate(20)
-  for change in stacking {
+  for _ in 0..(rows - 4).abs() {
     hold(tab, "up", 450ms)
-    tab.press(key_for(change))
+    tab.press(key_for(if rows < 4 { :crouch } else { :stop }))
   }
 
   for beats in 0..8 {
     wait(200ms)
-    borne = loads(after(stacking + List.filled(beats, lean)), 50)
+    borne = loads(after(changes_to(rows, List.filled(beats, side))), 50)
     overloaded = borne.filter(load => load.kilos > load.acrobat.kilos + load.acrobat.strength)
     names = overloaded.map(load => "{load.acrobat.name}")
     expect marked(tab, "trembling") == names and looking(tab, "straining") == names
@@ -57,7 +45,7 @@ test "in every lean of every height, the marks, the warning and the scales show 
     expect tab.texts(css(".scale")) == floor.map(load => "{load.kilos} kg")
     expect tab.texts(css(".scale.overloaded"))
       == floor.filter(load => overloaded.has(load)).map(load => "{load.kilos} kg")
-    tab.press(key_for(lean))
+    tab.press(key_for(:lean(side)))
   }
 }
 
@@ -66,7 +54,7 @@ test "in a later room too they tremble, give way, and are seen to fall" {
   tab = set_off()
   hold(tab, "right", 500ms)
   walk_to(tab, "The attic")
-  tap_keys(tab, "s a a a a")
+  tap_keys(tab, overload_pip)
   wait(3900ms)
   expect marked(tab, "trembling") == ["pip"] and tab.is_visible(css("[data-trembling=pip] .dial"))
   expect tab.texts(css(".commentary")) == ["Pip is trembling! Crouch to share the load."]
@@ -114,7 +102,7 @@ test "a swaying tower is drawn and marked just as the rules judge it, right to t
 
 test "someone who trembles and won't fit has both marks" {
   tab = set_off()
-  tap_keys(tab, "s a a a a")
+  tap_keys(tab, overload_pip)
   wait(100ms)
   expect marked(tab, "trembling") == ["pip"] and marked(tab, "misfit").has("pip")
 }
@@ -234,7 +222,7 @@ test "the commentary tells of a bump, a clear doorway and giving way" {
   wait(1s)
   walk_to(tab, "The attic")
   expect tab.texts(css(".commentary")) == ["Hup! Nobody touched the sides."]
-  tap_keys(tab, "s a a a a")
+  tap_keys(tab, overload_pip)
   wait(4200ms)
   expect tab.texts(css(".commentary")) == ["Pip gave way."]
 }
@@ -254,7 +242,7 @@ test "the bell gives way to a fall in the same frame, and isn't announced later"
 
   // Pip will give way in the 81st frame of trembling.
   expect becomes_true(12s, () => walk_ms(tab) == 15_000 - 4050)
-  tap_keys(tab, "s a a a a")
+  tap_keys(tab, overload_pip)
   wait(4s)
   expect marked(tab, "fallen").is_empty() and not tab.is_visible("Ding-dong! “Parcel!”")
   wait(50ms)

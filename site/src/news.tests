@@ -1,7 +1,7 @@
 // What the page says when someone falls, and for how long.
 import random
 import test_tabs { BrowserTab, becomes_true, css, wait }
-import ./player { pile_up, play, set_off, stop_short, tap_keys }
+import ./player { overload_pip, pile_up, play, set_off, stop_short, tap_keys }
 import ./readings { marked, text, walk_ms }
 import ./rules/acrobats { Acrobat }
 import ./words { names }
@@ -47,7 +47,7 @@ test "the bell doesn't interrupt news of a fall, and isn't kept for later" {
 test "news of two falls shows oldest first, each for its own time" {
   set_time_limit(120s)
   tab = set_off()
-  tap_keys(tab, "s a a a a")
+  tap_keys(tab, overload_pip)
   wait(2s)
   tab.key_down("up")
   wait_for_fall(tab, "pip")
@@ -60,7 +60,7 @@ test "news of two falls shows oldest first, each for its own time" {
 test "news of a fall outranks a remark and waits out a pause, but ends with its walk" {
   set_time_limit(120s)
   tab = set_off()
-  tap_keys(tab, "s a a a a")
+  tap_keys(tab, overload_pip)
   wait_for_fall(tab, "pip")
   tab.press("w")
   expect tab.is_visible("Pip gave way.")
@@ -90,7 +90,8 @@ fn fumbling(seed: u64) -> Text {
 
 test "in every frame, each fall of the last 2.8 seconds is told, and then just the warning" {
   set_time_limit(120s)
-  script = each("{pile_up} *10 w *80", "*170 s a a a a *75 up*70 w *60", fumbling(1), fumbling(2))
+  script =
+    each("{pile_up} *10 w *80", "*170 {overload_pip} *75 up*70 w *60", fumbling(1), fumbling(2))
   tab = set_off()
   var fallen = List<Acrobat>(), told = List<(Int, Text)>(), since = Map<Acrobat, Int>()
   play(tab, script, () => {
@@ -130,7 +131,7 @@ test "a screen reader is told the news, in a region that was there before it" {
 
 test "a remark that's made during the news has only what's left of its own time" {
   tab = set_off()
-  play(tab, "s a a a a *80", () => {})
+  play(tab, "{overload_pip} *80", () => {})
   wait(1s)
   tab.press("w")
   expect text(tab, ".commentary") == "Pip gave way."

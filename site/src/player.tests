@@ -1,5 +1,5 @@
 // How the page tests play the game. readings.tests reads the page back.
-import test_tabs { BoundingBox, BrowserTab, becomes_true, open_tab, wait }
+import test_tabs { BoundingBox, BrowserTab, becomes_true, open_blank_tab, open_tab, wait }
 import ./rules/caller { DayNumber }
 import ./rules/day { first_walk, next_walk }
 import ./rules/expert { Expert }
@@ -23,18 +23,30 @@ pub fn is_within(box: BoundingBox, frame: BoundingBox, margin: F64 = 0.0) -> Boo
     and box.y + box.height <= frame.y + frame.height + slack
 }
 
-// Opens the page, and sets off to answer a visitor. The sound is off, since the simulated browser
-// has none, and is much quicker than Chromium.
+// The simulated browser has no sound, so a test that's muted can stay out of Chromium, which is
+// much slower.
+pub fn mute(tab: BrowserTab) { tab.store(:local, "muted", "true") }
+
+// Opens the page on a touch screen, which has to be there before the page loads.
+pub fn open_by_touch(window: (Int, Int)? = none) -> BrowserTab {
+  tab = open_blank_tab()
+  tab.add_touch_screen()
+  if window is some((width, height)) { tab.resize(width, height) }
+  tab.visit("/")
+  tab
+}
+
+// Opens the page, and sets off to answer a visitor.
 pub fn set_off(visitor: Str = "The postie") -> BrowserTab {
   tab = open_tab("/")
-  tab.store(:local, "muted", "true")
+  mute(tab)
   tab.click(visitor)
   tab
 }
 
 // Begins a busy day at 20 frames a second, and returns an expert who is at the same point.
 pub fn begin_day(tab: BrowserTab, day: DayNumber) -> Expert {
-  tab.store(:local, "muted", "true")
+  mute(tab)
   tab.set_frame_rate(20)
   tab.type("Day", "{day}")
   tab.click("Begin the day")
@@ -43,7 +55,7 @@ pub fn begin_day(tab: BrowserTab, day: DayNumber) -> Expert {
 
 // The same, for an ordinary walk.
 pub fn begin_walk(tab: BrowserTab, visitor: Visitor) -> Expert {
-  tab.store(:local, "muted", "true")
+  mute(tab)
   tab.set_frame_rate(20)
   tab.click(visitor.title)
   Expert { walk: Walk(visitor) }
@@ -60,12 +72,62 @@ pub fn go_on(tab: BrowserTab, edit expert: Expert) {
   expert.walk = next_walk(expert.walk) else panic("the expert's caller wasn't pleased")
 }
 
-table key_to(move: Move) -> Str {
-  :crouch       => "s"
-  :stop         => "w"
-  :lean(:left)  => "a"
-  :lean(:right) => "d"
-  :take_back    => "e"
+// Each of a walk's buttons, its key, and the move that a tap of it makes.
+table Control | label: Str    | key: Str | move: Move? {
+  walk        | "Walk"        | "up"     | none
+  back_up     | "Back up"     | "down"   | none
+  steer_left  | "Steer left"  | "left"   | none
+  steer_right | "Steer right" | "right"  | none
+  crouch      | "Crouch"      | "s"      | :crouch
+  stop        | "Stop short"  | "w"      | :stop
+  lean_left   | "Lean left"   | "a"      | :lean(:left)
+  lean_right  | "Lean right"  | "d"      | :lean(:right)
+  take_back   | "Take back"   | "e"      | :take_back
+}
+
+pub fn key_for(move: Move) -> Str {
+  Control.all.first_where(control => control.move == move)?.key else panic("no key makes that move")
+}
+
+// What presses a button. Space and Enter press it once it has the focus, and `own_key` is the key
+// that one of a walk's buttons shows.
+pub type Hand = mouse | finger | space | enter | own_key
+
+fn Hand.key(self, button: Str) -> Str {
+  if self != :own_key { return @name }
+  Control.all.first_where(control => control.label == button)?.key else panic("{button} has no key")
+}
+
+pub fn put_down(tab: BrowserTab, hand: Hand, button: Str) {
+  match hand {
+    :mouse => {
+      tab.point_at(button, 20.0, 20.0)
+      tab.pointer_down()
+    }
+    :finger => tab.finger_down(button, 20.0, 20.0)
+    :space | :enter | :own_key => {
+      if hand != :own_key { tab.focus(button) }
+      tab.key_down(hand.key(button))
+    }
+  }
+}
+
+// A key repeats once first, as one that has been held does.
+pub fn let_go(tab: BrowserTab, hand: Hand, button: Str) {
+  match hand {
+    :mouse => tab.pointer_up()
+    :finger => tab.finger_up()
+    :space | :enter | :own_key => {
+      tab.key_repeat(hand.key(button))
+      tab.key_up(hand.key(button))
+    }
+  }
+}
+
+pub fn push(tab: BrowserTab, hand: Hand, button: Str, time: Duration? = none) {
+  put_down(tab, hand, button)
+  if time is some(held) { wait(held) }
+  let_go(tab, hand, button)
 }
 
 fn arrows(controls: Controls) -> List<Text> {
@@ -80,7 +142,7 @@ pub fn follow(tab: BrowserTab, edit expert: Expert) {
   inputs = replace(edit expert.inputs, [])
   for i, input in inputs {
     match input {
-      :tap(move) => tab.press(key_to(move))
+      :tap(move) => tab.press(key_for(move))
       :frame(controls) => {
         keys = arrows(controls)
         for key in down.filter(key => not keys.has(key)) { tab.key_up(key) }
@@ -123,6 +185,9 @@ pub fn play(tab: BrowserTab, script: Str, look: fn()) {
     if is_held { tab.key_up(key) }
   }
 }
+
+// From four tidy rows, these keys overload Pip, who gives way four seconds later.
+pub const overload_pip = "s a a a a"
 
 // The most commentary at once that a search of 14,000 walks found. It ends with news of eight
 // acrobats in four falls, while the other two tremble.

@@ -1,8 +1,8 @@
 // What's in front of what, so that the player can always see the troupe and its marks.
 import test_tabs { BoundingBox, BrowserTab, css, open_tab, wait }
 import ./player {
-  begin_day, begin_walk, follow, go_on, hold, is_within, pile_up, play, set_off, stop_short,
-  tap_keys, walk_to, windows,
+  begin_day, begin_walk, follow, go_on, hold, is_within, overload_pip, pile_up, play, set_off,
+  stop_short, tap_keys, walk_to, windows,
 }
 import ./readings { marked, nearness }
 import ./rules/house { Room }
@@ -57,7 +57,7 @@ test "someone who has fallen is behind the troupe once it has backed away past t
   tab = set_off()
   tab.set_frame_rate(20)
   hold(tab, "up", 2s)
-  tap_keys(tab, "s a a a a")
+  tap_keys(tab, overload_pip)
   wait(5s)
   tab.press("s")
   expect marked(tab, "fallen") == ["pip"] and is_painted_over(tab, fallen("pip"), riders)

@@ -1,6 +1,6 @@
 // A press that was meant for the walk mustn't choose anything on the last screen.
-import test_tabs { BrowserTab, becomes_true, css, open_blank_tab, wait }
-import ./player { begin_day, follow, set_off }
+import test_tabs { BrowserTab, becomes_true, css, wait }
+import ./player { Hand, begin_day, follow, let_go, mute, open_by_touch, push, put_down, set_off }
 
 with test_tabs
 
@@ -14,26 +14,20 @@ fn charge(tab: BrowserTab) {
 
 test "a stray tap as the door opens doesn't end a good day, even if the finger lifts later" {
   set_time_limit(120s)
-  tab = open_blank_tab()
-  tab.add_touch_screen()
-  tab.resize(390, 844)
-  tab.visit("/")
+  tab = open_by_touch(window: (390, 844))
   var expert = begin_day(tab, 8)
   expert.please()
   follow(tab, edit expert)
 
   wait(500ms)
   for button in ["Back upstairs", "Next caller"] {
-    tab.finger_down(button, 20.0, 20.0)
-    tab.finger_up()
+    push(tab, :finger, button)
     expect tab.is_visible("The postie is pleased.")
   }
 
   expect tab.stored(:local, "busiest_day") == `{"best":{"day":8,"pleased":1}}`
   wait(300ms)
-  tab.finger_down("Back upstairs", 20.0, 20.0)
-  wait(700ms)
-  tab.finger_up()
+  push(tab, :finger, "Back upstairs", time: 700ms)
   expect tab.is_visible("The postie is pleased.")
   tab.tap("Next caller")
   expect tab.has_text(css(".wish"), "Caller 2 wants")
@@ -44,50 +38,20 @@ test "“Once more” does nothing half a second after the door opens, and works
   tab = set_off()
   charge(tab)
   wait(500ms)
-  tab.point_at("Once more", 20.0, 20.0)
-  tab.pointer_down()
-  tab.pointer_up()
+  push(tab, :mouse, "Once more")
   expect tab.is_visible("The postie beholds")
   wait(1s)
   tab.click("Once more")
   expect tab.is_visible("Doorway 1 of 5")
 }
 
-type Hand = mouse | finger | space | enter
 type Ending = ordinary | pleased | disappointed
-
-fn put_down(tab: BrowserTab, hand: Hand, button: Str) {
-  match hand {
-    :mouse => {
-      tab.point_at(button, 20.0, 20.0)
-      tab.pointer_down()
-    }
-    :finger => tab.finger_down(button, 20.0, 20.0)
-    :space | :enter => {
-      tab.focus(button)
-      tab.key_down(hand.name)
-    }
-  }
-}
-
-fn let_go(tab: BrowserTab, hand: Hand) {
-  match hand {
-    :mouse => tab.pointer_up()
-    :finger => tab.finger_up()
-    :space | :enter => {
-      tab.key_repeat(hand.name)
-      tab.key_up(hand.name)
-    }
-  }
-}
 
 // Returns at the moment that the door opens.
 fn open_the_door(ending: Ending) -> BrowserTab {
-  tab = open_blank_tab()
-  tab.add_touch_screen()
-  tab.visit("/")
+  tab = open_by_touch()
   if ending == :ordinary {
-    tab.store(:local, "muted", "true")
+    mute(tab)
     tab.click("The postie")
     charge(tab)
   } else {
@@ -112,9 +76,8 @@ test "on any last screen, a press counts just if it began after the first second
   for time in [0ms, 900ms] {
     wait(time)
     for button in buttons {
-      for hand in Hand.all {
-        put_down(tab, hand, button)
-        let_go(tab, hand)
+      for hand in [Hand.mouse, :finger, :space, :enter] {
+        push(tab, hand, button)
         expect tab.screen() == screen
       }
     }
@@ -126,12 +89,11 @@ test "on any last screen, a press counts just if it began after the first second
   wait(150ms)
   expect tab.count(css("button[aria-disabled=true]")) == 0
   tab.press("shift")
-  let_go(tab, holder)
+  let_go(tab, holder, buttons[0])
   expect tab.screen() == screen
   if holder == :space { expect tab.count(css("button:active")) == 0 }
 
-  put_down(tab, holder, buttons[0])
-  let_go(tab, holder)
+  push(tab, holder, buttons[0])
   expect tab.is_visible("The rehearsal room")
 }
 

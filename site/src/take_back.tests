@@ -1,6 +1,8 @@
 // Taking back a lean, played through the page.
-import test_tabs { BrowserTab, css, open_blank_tab, open_tab, wait }
-import ./player { begin_day, follow, go_on, hold, reach_the_stairs, set_off, tap_keys, walk_to }
+import test_tabs { BrowserTab, css, open_tab, wait }
+import ./player {
+  begin_day, follow, go_on, hold, open_by_touch, reach_the_stairs, set_off, tap_keys, walk_to,
+}
 import ./readings { carried, marked, scales, spot, spots, walk_ms }
 import ./rules/acrobats { Acrobat }
 import ./rules/walk { Move }
@@ -33,10 +35,7 @@ test "each press takes back one beat, until there are none" {
 
 test "the button does the same by touch, on a small phone" {
   set_time_limit(120s)
-  tab = open_blank_tab()
-  tab.add_touch_screen()
-  tab.resize(320, 568)
-  tab.visit("/")
+  tab = open_by_touch(window: (320, 568))
   tab.tap("The postie")
   start = spots(tab)
   for _ in 0..2 { tab.tap("Lean right") }
