@@ -1,7 +1,6 @@
 import test_tabs { BrowserTab, css, open_tab, wait }
-import ./player {
-  begin_day, follow, go_on, hold, is_within, reach_the_hall, set_off, walk_to, windows,
-}
+import ./layout { boxes, is_within, windows_where }
+import ./player { begin_day, follow, go_on, hold, reach_the_hall, set_off, walk_to }
 import ./readings { spots }
 
 with test_tabs
@@ -88,14 +87,13 @@ test "a patient visitor is judged by their own clock, and is the one who rings o
 fn is_in_sight(tab: BrowserTab, part: Str) -> Bool {
   box = tab.bounding_box(css(part))
   is_within(box, tab.bounding_box(css(".poster")), margin: 12.0)
-    and tab.bounding_boxes(css("main:has({part}), main :has({part})"))
-      .all(frame => is_within(box, frame))
+    and boxes(tab, "main:has({part}), main :has({part})").all(frame => is_within(box, frame))
 }
 
 fn is_troupe_in_sight(tab: BrowserTab) -> Bool {
-  frames = tab.bounding_boxes(css("main, svg.doorstep"))
+  frames = boxes(tab, "main, svg.doorstep")
   poster = tab.bounding_box(css(".poster"))
-  tab.bounding_boxes(css(".rider")).all(rider => {
+  boxes(tab, ".rider").all(rider => {
     rider.height > 15.0
       and frames.all(frame => is_within(rider, frame))
       and not rider.overlaps(poster)
@@ -153,7 +151,7 @@ test "on a small phone, a caller's verdict, the way on and the troupe are in sig
 
 // The windows that hide the first button, a caller's verdict or the troupe, or in which some other
 // part of the poster can't be scrolled wholly into sight.
-fn cramped(tab: BrowserTab) -> List<(Int, Int)> {
+fn windows_that_hide_something(tab: BrowserTab) -> List<(Int, Int)> {
   (at_once, further) = (
     [first_button, sentence].filter(part => tab.count(css(part)) > 0),
     ["hgroup", "blockquote", "ul", ".lost", ".sitting-out", ".outcome", ".choices"].filter(
@@ -161,14 +159,10 @@ fn cramped(tab: BrowserTab) -> List<(Int, Int)> {
     ),
   )
 
-  var found = List<(Int, Int)>()
-  for (width, height) in windows {
-    tab.resize(width, height)
+  windows_where(tab, () => {
     is_plain = at_once.all(part => is_in_sight(tab, part)) and is_troupe_in_sight(tab)
-    if not (is_plain and can_reach(tab, further)) { found.push((width, height)) }
-  }
-
-  found
+    not (is_plain and can_reach(tab, further))
+  })
 }
 
 test "in any window, the way on is in sight after the longest walk, with nine left behind" {
@@ -177,7 +171,7 @@ test "in any window, the way on is in sight after the longest walk, with nine le
   tab.set_frame_rate(20)
   hold(tab, "up", 34s)
   expect tab.is_visible("Your best yet") and tab.count(css(".rider")) == 1
-  expect cramped(tab) == []
+  expect windows_that_hide_something(tab) == []
 }
 
 test "so is the verdict of the caller with the longest name, whoever fell or sat out" {
@@ -209,5 +203,5 @@ test "so is the verdict of the caller with the longest name, whoever fell or sat
     css(sentence),
     if is_pleased { "impresario is pleased" } else { "impresario is disappointed" },
   )
-  expect tab.count(css(".lost, .sitting-out")) == 2 and cramped(tab) == []
+  expect tab.count(css(".lost, .sitting-out")) == 2 and windows_that_hide_something(tab) == []
 }

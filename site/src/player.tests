@@ -1,27 +1,11 @@
 // How the page tests play the game. readings.tests reads the page back.
-import test_tabs { BoundingBox, BrowserTab, becomes_true, open_blank_tab, open_tab, wait }
+import test_tabs { BrowserTab, becomes_true, open_blank_tab, open_tab, wait }
 import ./rules/caller { DayNumber }
 import ./rules/day { first_walk, next_walk }
 import ./rules/expert { Expert }
 import ./rules/gait { Controls }
 import ./rules/visitors { Visitor }
 import ./rules/walk { Move, Walk }
-
-// Phones, upright and on their sides, tablets, and windows from tall to wide.
-pub const windows = [
-  (320, 568), (375, 553), (390, 664), (412, 839), (568, 320), (667, 331), (844, 390), (600, 600),
-  (683, 650), (750, 600), (760, 600), (768, 954), (900, 800), (960, 500), (1024, 698), (1280, 1000),
-  (1920, 950),
-]
-
-pub fn is_within(box: BoundingBox, frame: BoundingBox, margin: F64 = 0.0) -> Bool {
-  // Boxes are measured in fractions of a pixel, and drawn in whole ones.
-  slack = 0.5 - margin
-  box.x >= frame.x - slack
-    and box.y >= frame.y - slack
-    and box.x + box.width <= frame.x + frame.width + slack
-    and box.y + box.height <= frame.y + frame.height + slack
-}
 
 // The simulated browser has no sound, so a test that's muted can stay out of Chromium, which is
 // much slower.

@@ -1,8 +1,11 @@
 // What's in front of what, so that the player can always see the troupe and its marks.
-import test_tabs { BoundingBox, BrowserTab, css, open_tab, wait }
+import test_tabs { BrowserTab, css, open_tab, wait }
+import ./layout {
+  any_two_overlap, boxes, covers, is_within, mark_area, marks, windows, windows_where,
+}
 import ./player {
-  begin_day, begin_walk, follow, go_on, hold, is_within, overload_pip, pile_up, play, set_off,
-  stop_short, tap_keys, walk_to, windows,
+  begin_day, begin_walk, follow, go_on, hold, overload_pip, pile_up, play, set_off, stop_short,
+  tap_keys, walk_to,
 }
 import ./readings { marked, nearness }
 import ./rules/house { Room }
@@ -108,18 +111,8 @@ test "in half of a laptop's screen, the commentary doesn't hide the ✕ that it 
   expect not tab.bounding_box(css(".commentary p")).overlaps(tab.bounding_box(css(".misfit")))
 }
 
-// The windows in which something lies over a ✕, a dial or a scale.
-fn cluttered(tab: BrowserTab) -> List<(Int, Int)> {
-  var found = List<(Int, Int)>()
-  for (width, height) in windows {
-    tab.resize(width, height)
-    marks = tab.bounding_boxes(css(".misfit, .countdown, .scale"))
-    covers = tab.bounding_boxes(css(".sign, .commentary p, button"))
-    if marks.any(mark => covers.any(cover => cover.overlaps(mark))) { found.push((width, height)) }
-  }
-
-  found
-}
+// All that's laid over the stage.
+const overlays = ".sign, .commentary p, button"
 
 test "in any window, nothing lies over the marks of the tallest troupe or of a wide one" {
   set_time_limit(120s)
@@ -135,23 +128,11 @@ test "in any window, nothing lies over the marks of the tallest troupe or of a w
   }
 
   wait(200ms)
-  expect tab.is_visible(css(".urgent")) and cluttered(tab) == []
+  expect tab.is_visible(css(".urgent"))
+  expect windows_where(tab, () => covers(tab, overlays, marks(tab))) == []
 }
 
-// Anywhere that a mark or a scale could be, which is all across the stage from the top row down.
-fn room_for_marks(tab: BrowserTab) -> BoundingBox {
-  scene = tab.bounding_box(css(".scene"))
-  unit = min(scene.width, scene.height) / 660.0
-  (x, y) = (scene.x + scene.width / 2.0, scene.y + scene.height / 2.0 + 210.0 * unit)
-  BoundingBox {
-    x: x - 330.0 * unit,
-    y: y - 415.0 * unit,
-    width: 660.0 * unit,
-    height: 451.0 * unit,
-  }
-}
-
-// This is why what's clear of that room in one frame is clear of the marks in every frame.
+// This is why what's clear of the marks' area in one frame is clear of the marks in every frame.
 test "at every step through the house, the marks and the scales keep to that room" {
   set_time_limit(240s)
   tab = open_tab("/")
@@ -162,10 +143,9 @@ test "at every step through the house, the marks and the scales keep to that roo
   )
   expert.reach(start)
   follow(tab, edit expert)
-  room = room_for_marks(tab)
+  area = mark_area(tab)
   play(tab, script, () => {
-    marks = tab.bounding_boxes(css(".misfit, .countdown, .scale"))
-    expect marks.filter(mark => not is_within(mark, room)) == []
+    expect marks(tab).filter(mark => not is_within(mark, area)) == []
   })
 
   expect tab.is_visible(end)
@@ -182,10 +162,7 @@ test "in any window, the longest warning covers nothing, wherever the troupe mig
     () => {},
   )
   expect tab.has_text(css(".urgent"), "Bruno, Magda, Yuki, Lola and Remy are trembling!")
-  for (width, height) in windows {
-    tab.resize(width, height)
-    expect not tab.bounding_box(css(".urgent")).overlaps(room_for_marks(tab))
-  }
+  expect windows_where(tab, () => tab.bounding_box(css(".urgent")).overlaps(mark_area(tab))) == []
 }
 
 test "in any window, even a pile of news covers nothing, wherever the troupe might be" {
@@ -197,11 +174,9 @@ test "in any window, even a pile of news covers nothing, wherever the troupe mig
   for (width, height) in windows {
     tab.resize(width, height)
     news = tab.bounding_box(css(".news p"))
-    others = tab.bounding_boxes(css(".sign, .remarks p, button")) + [room_for_marks(tab)]
-    expect others.filter(other => other.overlaps(news)) == []
-    marks = tab.bounding_boxes(css(".misfit, .countdown, .scale"))
-    covers = tab.bounding_boxes(css(".commentary p"))
-    expect marks.all(mark => not covers.any(cover => cover.overlaps(mark)))
+    expect not covers(tab, ".sign, .remarks p, button", [news])
+      and not news.overlaps(mark_area(tab))
+    expect not covers(tab, ".commentary p", marks(tab))
     expect news.x >= 0.0 and news.x + news.width <= F64(width) and news.y >= 0.0
   }
 }
@@ -217,28 +192,17 @@ test "in any window, “Take back” is right of “Stop short”, clear of any 
     (stop, button) = (tab.bounding_box("Stop short"), tab.bounding_box("Take back"))
     expect button.y == stop.y and 0.0 < button.x - (stop.x + stop.width) < 10.0
     expect tab.count(css(".commentary p")) == 1 and not tab.overflows_horizontally("Take back")
-    expect not tab.bounding_boxes(css(".sign, .commentary p")).any(box => box.overlaps(button))
+    expect not covers(tab, ".sign, .commentary p", [button])
 
     // The button's outline is drawn two pixels outside its box.
-    marks = tab.bounding_boxes(css(".misfit, .countdown, .scale"))
-    expect marks.all(
-      mark => mark.x >= button.x + button.width + 2.0 or mark.y + mark.height < button.y - 2.0
-    )
+    expect marks(tab)
+      .all(mark => mark.x >= button.x + button.width + 2.0 or mark.y + mark.height < button.y - 2.0)
   }
 }
 
-// The windows in which a sign, a button or the news lies where a mark could be, or over another.
-fn crowded(tab: BrowserTab) -> List<(Int, Int)> {
-  var found = List<(Int, Int)>()
-  for (width, height) in windows {
-    tab.resize(width, height)
-    boxes = tab.bounding_boxes(css(".sign, .news p, button")) + [room_for_marks(tab)]
-    for i, box in boxes {
-      if boxes[..i].any(other => other.overlaps(box)) { found.push((width, height)) }
-    }
-  }
-
-  found
+// The signs, the news, the buttons and the marks' area should each have a space of their own.
+fn any_share_a_space(tab: BrowserTab) -> Bool {
+  any_two_overlap(boxes(tab, ".sign, .news p, button") + [mark_area(tab)])
 }
 
 test "in any window, a busy day's longest signs cover nothing, wherever the troupe might be" {
@@ -252,12 +216,14 @@ test "in any window, a busy day's longest signs cover nothing, wherever the trou
   expert.please()
   follow(tab, edit expert)
   go_on(tab, edit expert)
-  expect tab.is_visible("Sitting out: Olga, Magda and Lola.") and crowded(tab) == []
+  expect tab.is_visible("Sitting out: Olga, Magda and Lola.")
+  expect windows_where(tab, () => any_share_a_space(tab)) == []
 
   expert.reach(:hall)
   expert.line_up(4, [:left, :left], 0.0)
   follow(tab, edit expert)
-  expect tab.is_visible("Now: the Leaning Tower") and crowded(tab) == []
+  expect tab.is_visible("Now: the Leaning Tower")
+  expect windows_where(tab, () => any_share_a_space(tab)) == []
 }
 
 test "in any window, a busy day's signs leave room for a pile of news" {
@@ -268,14 +234,8 @@ test "in any window, a busy day's signs leave room for a pile of news" {
   _ = begin_day(tab, 14)
   play(tab, pile_up, () => {})
   expect tab.count(css(".news span")) == 4 and tab.count(css(".urgent")) == 1
-  expect crowded(tab) == [] and cluttered(tab) == []
-}
-
-// Whether the commentary is clear of every ✕ and scale in a window of this size.
-fn is_clear(tab: BrowserTab, width: Int, height: Int) -> Bool {
-  tab.resize(width, height)
-  covers = tab.bounding_boxes(css(".commentary p"))
-  tab.bounding_boxes(css(".misfit, .scale")).all(mark => not covers.any(it => it.overlaps(mark)))
+  expect windows_where(tab, () => any_share_a_space(tab)) == []
+  expect windows_where(tab, () => covers(tab, overlays, marks(tab))) == []
 }
 
 test "on the stairs, the warning covers no scale or ✕, whether they walk or stop on a step" {
@@ -287,7 +247,10 @@ test "on the stairs, the warning covers no scale or ✕, whether they walk or st
   play(tab, "s w *6 a a a a", () => {})
   play(tab, "up*40 *15", () => {
     expect tab.is_visible("Sven and Pip are trembling! Crouch to share the load.")
-    expect is_clear(tab, 320, 568) and is_clear(tab, 375, 553) and is_clear(tab, 960, 500)
+    for (width, height) in [(320, 568), (375, 553), (960, 500)] {
+      tab.resize(width, height)
+      expect not covers(tab, ".commentary p", marks(tab))
+    }
   })
 }
 
@@ -300,6 +263,8 @@ test "on the stairs, the news of who didn't fit the landing's doorway covers no 
   expert.walk_on()
   follow(tab, edit expert)
   play(tab, "up*54", () => {
-    expect tab.is_visible("Tiny, Sven, Lola, Remy and Pip didn’t fit.") and is_clear(tab, 320, 568)
+    expect tab.is_visible("Tiny, Sven, Lola, Remy and Pip didn’t fit.")
+    tab.resize(320, 568)
+    expect not covers(tab, ".commentary p", marks(tab))
   })
 }
