@@ -139,7 +139,9 @@ test "obeying the linen room's sign leads from any shape to one that fits" {
   }
 }
 
-test "and it does so whoever has fallen" (changes: List<Change>) {
+test "obeying the linen room's sign leads to a shape that fits, whoever has fallen" (
+  changes: List<Change>,
+) {
   set_time_limit(120s)
   pyramid = after(changes)
   if not pyramid.places.is_empty() { obey_the_sign(pyramid) }

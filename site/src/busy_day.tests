@@ -61,7 +61,7 @@ test "a day can be begun by touch on a small phone, where a refusal is in sight"
   expect text(tab, ".wish") == "Caller 1 wants the Chimney" and tab.count(css(".scale")) == 5
 }
 
-test "the sign still says how to steer, but not which shape fits" {
+test "on a busy day, the sign says how to steer, but not which shape fits" {
   tab = open_tab("/")
   _ = begin_day(tab, 1)
   expect text(tab, ".hint") == "That shape fits. Steer right."
@@ -193,7 +193,7 @@ test "whoever fell sits out the next call, and then rejoins" {
   expect tab.count(css(".sitting-out")) == 0
 }
 
-test "seven can please, and the two who fell then sit out in place of the one who did" {
+test "seven can please a caller, and just those who fell on that call sit out the next" {
   set_time_limit(120s)
   tab = open_tab("/")
   var expert = second_call(tab)
@@ -209,7 +209,7 @@ test "seven can please, and the two who fell then sit out in place of the one wh
   expect tab.count(css("[data-acrobat=tiny]")) == 1
 }
 
-test "six go on to the door, and the day ends there" {
+test "a troupe that's down to six still walks to the door, and the day ends there" {
   set_time_limit(120s)
   tab = open_tab("/")
   var expert = second_call(tab)

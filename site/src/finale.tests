@@ -174,7 +174,7 @@ test "in any window, the way on is in sight after the longest walk, with nine le
   expect windows_that_hide_something(tab) == []
 }
 
-test "so is the verdict of the caller with the longest name, whoever fell or sat out" {
+test "in any window, the impresario's verdict is in sight, whoever fell or sat out" {
   set_time_limit(240s)
   is_pleased = each(true, false)
   tab = open_tab("/")

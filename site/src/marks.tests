@@ -49,7 +49,7 @@ test "in every lean of every height, the marks, the warning and the scales show 
   }
 }
 
-test "in a later room too they tremble, give way, and are seen to fall" {
+test "in the attic, someone overloaded trembles, gives way, and is seen to fall" {
   set_time_limit(120s)
   tab = set_off()
   hold(tab, "right", 500ms)

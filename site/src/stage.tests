@@ -133,7 +133,7 @@ test "in any window, nothing lies over the marks of the tallest troupe or of a w
 }
 
 // This is why what's clear of the marks' area in one frame is clear of the marks in every frame.
-test "at every step through the house, the marks and the scales keep to that room" {
+test "at every step through the house, the marks and the scales keep to one area of the stage" {
   set_time_limit(240s)
   tab = open_tab("/")
   var expert = begin_walk(tab, :postie)

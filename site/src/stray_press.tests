@@ -97,7 +97,7 @@ test "on any last screen, a press counts just if it began after the first second
   expect tab.is_visible("The rehearsal room")
 }
 
-test "each time that the door opens, the buttons wait again" {
+test "the last screen's buttons wait for a second each time that the door opens" {
   set_time_limit(120s)
   tab = set_off()
   for _ in 0..2 {

@@ -24,7 +24,7 @@ fn expect_no_lean(tab: BrowserTab) {
   expect tab.is_visible(remark) and spots(tab) == before
 }
 
-test "each press takes back one beat, until there are none" {
+test "each press of E takes back one beat, until there are none" {
   tab = set_off()
   start = spots(tab)
   expect scales_after(tab, "d d") == [87, 169, 259, 175]
@@ -33,7 +33,7 @@ test "each press takes back one beat, until there are none" {
   expect_no_lean(tab)
 }
 
-test "the button does the same by touch, on a small phone" {
+test "each tap of “Take back” on a small phone takes back one beat, until there are none" {
   set_time_limit(120s)
   tab = open_by_touch(window: (320, 568))
   tab.tap("The postie")
@@ -76,7 +76,7 @@ test "taking back a beat too far stops the trembling, and the clock runs on" {
   expect marked(tab, "trembling").is_empty() and tab.count(css(".urgent")) == 0
 }
 
-test "a held lean's beats count one by one" {
+test "a held lean's beats are taken back one by one" {
   set_time_limit(120s)
   tab = set_off()
   start = spots(tab)
@@ -131,7 +131,7 @@ test "beats from an earlier room are taken back, and the troupe stays where it i
   expect tab.is_visible("The stairs") and spot_on_the_floor(tab) == here
 }
 
-test "on a busy day the sign follows, and no beat outlasts its call" {
+test "on a busy day the sign follows a take back, and no beat outlasts its call" {
   set_time_limit(120s)
   tab = open_tab("/")
   var expert = begin_day(tab, 8)
@@ -166,7 +166,7 @@ test "a pause keeps the beats and takes none back, and starting over forgets the
   expect_no_lean(tab)
 }
 
-test "it works while they walk, and the marks and the hint follow" {
+test "beats are taken back while the troupe walks, and the marks and the hint follow" {
   tab = set_off()
   hold(tab, "right", 600ms)
   wait(2s)
@@ -180,7 +180,7 @@ test "it works while they walk, and the marks and the hint follow" {
   expect tab.is_visible("The attic") and marked(tab, "fallen").is_empty()
 }
 
-test "someone who has fallen stays fallen, and the scales add up to those who are left" {
+test "after a take back the fallen stay fallen, and the scales add up to those who are left" {
   tab = set_off()
   tab.press("d")
   walk_to(tab, "The attic")

@@ -61,7 +61,7 @@ test "each piece of furniture catches someone who would fit the opening without 
   expect room.doorway().opening.encloses(body) and not room.doorway().lets_through(body)
 }
 
-test "a lamp's cord is in the way too" {
+test "a lamp's cord is in the way, as well as its shade" {
   door = Room.landing.doorway()
   expect not door.lets_through(Area { left: -70.0, right: -50.0, bottom: 280.0, top: 330.0 })
   expect door.lets_through(Area { left: -60.0, right: -40.0, bottom: 280.0, top: 330.0 })

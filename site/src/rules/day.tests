@@ -75,7 +75,7 @@ test "six can open the door in time and in the pose, but please nobody" {
   expect pleased_so_far(expert.walk) == count - 6
 }
 
-test "an ordinary visitor never counts" {
+test "an ordinary visitor never counts as a pleased caller" {
   var expert = Expert { walk: Walk(each(:postie, :neighbor, :impresario)) }
   expert.answer_in(each(Pose.all))
   expect pleased_so_far(expert.walk) == 0 and next_walk(expert.walk) is none

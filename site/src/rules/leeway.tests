@@ -32,7 +32,7 @@ test "a stretch of a tenth of a place is found wherever it lies, and a single po
   }
 }
 
-test "a gap counts only if steering can reach it" {
+test "the sign steers toward a gap only if steering can reach it" {
   expect Leeway(alone(), gap(254.0, 320.0)).advice(Stance {}) == :steer(:right)
   expect Leeway(alone(), gap(261.0, 320.0)).advice(Stance {}) == :reshape
   expect Leeway(alone(), gap(-320.0, -254.0)).advice(Stance {}) == :steer(:left)

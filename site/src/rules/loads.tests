@@ -8,7 +8,7 @@ test "an upright pyramid shares each load evenly, with an odd kilo going left" {
   expect kilos(Pyramid.rehearsal(), 50) == [220, 207, 139, 124, 141, 103, 92, 73, 66, 38]
 }
 
-test "a sway changes weight to that side" {
+test "a sway moves weight to the side that it's toward" {
   three = Pyramid.stacked([:bruno, :olga, :lola], 2)
   expect kilos(three, 75) == [98 + 14, 91 + 40, 54]
 }

@@ -193,7 +193,7 @@ fn add_footings(
   }
 }
 
-test "nor is any that taking back a beat can lead to" {
+test "no shape that taking back a beat can lead to is wider than ten in a row" {
   set_time_limit(120s)
   var footings = Set<Footing>(), tried = Set<(Layout, List<Int>)>(), widest = 0
   for layout in reachable(with_falls: false) {

@@ -11,7 +11,7 @@ test "someone who carries just as much as they can doesn't tremble" {
   expect not strain.is_trembling(:pip)
 }
 
-test "a kilo more makes them tremble for four seconds, and then give way" {
+test "someone who carries a kilo too much trembles for four seconds, and then gives way" {
   var strain = Strain()
   for _ in 0..80 {
     expect strain.bear(pip_under(101), 50).is_empty() and strain.is_trembling(:pip)
@@ -20,7 +20,7 @@ test "a kilo more makes them tremble for four seconds, and then give way" {
   expect strain.bear(pip_under(101), 50) == [:pip]
 }
 
-test "relief at the last moment saves them, and the four seconds start again" {
+test "relief at the last moment saves someone who trembles, and the four seconds start again" {
   var strain = Strain()
   for _ in 0..2 {
     for _ in 0..80 { expect strain.bear(pip_under(500), 50).is_empty() }

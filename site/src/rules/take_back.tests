@@ -30,7 +30,7 @@ test "any run of beats, taken straight back, leaves everyone where they began" (
   expect take_all_back(edit walk) == beats and walk.pyramid == start.pyramid
 }
 
-test "the proof of that covers a run of taps, held beats and walking" {
+test "the proof that beats come straight back covers a run of taps, held beats and walking" {
   var walk = Walk(:postie)
   held = List.filled(30, Leaning.step(Controls { stride: 1, lean: :left }, 50))
   expect go_there_and_back(edit walk, held + [:tap(:right), :tap(:left)])
@@ -57,7 +57,7 @@ test "a quick stop ends the run of beats, even at six rows" {
   }
 }
 
-test "a lean that's still held carries on at its own pace" {
+test "a lean that's still held after a take back carries on at its own pace" {
   var walk = Walk(:postie)
   leaning = Controls { lean: :right }
   tap(edit walk, [:lean(:right)])
@@ -145,7 +145,7 @@ type Act =
   | rest
   | other(Move)
 
-test "however it's played, each press agrees with a plain model, and changes only the shape" (
+test "in any play, each take back agrees with a plain model, and changes only the shape" (
   acts: List<Act>,
 ) {
   set_time_limit(120s)

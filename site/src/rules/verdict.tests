@@ -22,7 +22,7 @@ test "each star has its own limit" {
   expect Score { aboard: 6, ms: 61_000 }.stars(:postie) == 0
 }
 
-test "a shape is named just as well on either side, and at the edges of each name" {
+test "a shape is named rightly when it leans either way, and at the edges of each name" {
   lean = Change.lean(each(:left, :right))
   expect shape_of(after([lean, lean])) == :leaning_tower
 

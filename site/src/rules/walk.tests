@@ -285,7 +285,7 @@ test "nothing changes once the door is open" {
 
 type Fumble = tap(Move) | held(stride: Axis, steer: Axis, lean: Side?) | charge
 
-test "however badly it's played, everyone is accounted for" (
+test "however badly a walk is played, everyone is accounted for" (
   visitor: Visitor,
   fumbles: List<Fumble>,
 ) {
@@ -293,7 +293,7 @@ test "however badly it's played, everyone is accounted for" (
   fumble_along(Walk(visitor), fumbles)
 }
 
-test "and so they are on a busy day, whoever sits out" (
+test "however badly a busy day is played, everyone is accounted for, whoever sits out" (
   day: DayNumber,
   absent: Absent,
   fumbles: List<Fumble>,
