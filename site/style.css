@@ -4,9 +4,11 @@
 
 :root {
   --ink: #2a1626;
+  --faded-ink: #6f5d63;
   --paper: #fff4dc;
   --red: #c22a24;
   --gold: #f6c445;
+  --pale-gold: #ffe9a8;
   --font-heading: "Iowan Old Style", "Palatino Linotype", Palatino, Georgia, serif;
 }
 
@@ -78,7 +80,7 @@ main { height: 100dvh; overflow: hidden; background: var(--ink); color: var(--in
 }
 
 :is(.interval, .choices) button:not(.primary) { background: white; }
-:is(.interval, .choices) button:not(.primary):hover { background: #ffe9a8; }
+:is(.interval, .choices) button:not(.primary):hover { background: var(--pale-gold); }
 
 /* In a tall one, the signs go above the stage and the controls below it. */
 @media (max-aspect-ratio: 5 / 4) {

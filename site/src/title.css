@@ -21,16 +21,16 @@ h2 { margin: 0; font-size: 1.3rem; }
   text-align: start;
 }
 
-.ticket:hover, .ticket:focus-visible { background: #ffe9a8; }
+.ticket:hover, .ticket:focus-visible { background: var(--pale-gold); }
 .ticket strong { display: block; font: 700 1.05rem var(--font-heading); }
 .portrait { width: 3.4rem; height: 3.4rem; border-radius: 50%; background: #f7d488; }
-.record { display: block; color: #6f5d63; }
+.record { display: block; color: var(--faded-ink); }
 .rating { display: flex; color: #9c8b8f; }
 .won { color: var(--ink); }
 .won :global(svg) { fill: var(--gold); }
 
 .busy-day { display: grid; gap: 0.4rem; max-width: none; margin: 0; padding-top: 0.7rem; border-top: 1px solid var(--ink); }
-.busy-day small { display: block; color: #6f5d63; }
+.busy-day small { display: block; color: var(--faded-ink); }
 .day-record { font-weight: 700; }
 .choices { display: flex; justify-content: center; align-items: center; gap: 0.6rem; }
 .choices label { display: flex; align-items: center; gap: 0.5rem; font: 700 1.05rem var(--font-heading); }
@@ -49,15 +49,7 @@ h2 { margin: 0; font-size: 1.3rem; }
 
 @media (prefers-reduced-motion: no-preference) {
   .wobble { animation: wobble 1.7s ease-in-out infinite alternate; }
-  .busy-day { display: grid; gap: 0.4rem; max-width: none; margin: 0; padding-top: 0.7rem; border-top: 1px solid var(--ink); }
-.busy-day small { display: block; color: #6f5d63; }
-.day-record { font-weight: 700; }
-.choices { display: flex; justify-content: center; align-items: center; gap: 0.6rem; }
-.choices label { display: flex; align-items: center; gap: 0.5rem; font: 700 1.05rem var(--font-heading); }
-.choices input { width: 5rem; height: 2.6rem; border: 2px solid var(--ink); border-radius: 0.6rem; background: white; font: inherit; text-align: center; }
-#refusal { color: var(--red); font-weight: 700; }
-
-.chime { animation: ring 3.4s ease-out infinite; }
+  .chime { animation: ring 3.4s ease-out infinite; }
   .dong { animation-delay: 0.45s; }
 }
 
