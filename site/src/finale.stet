@@ -2,7 +2,7 @@
 import icons { Icon }
 import ./art/doorstep { Doorstep }
 import ./game
-import ./input { Finger }
+import ./press_guard { Guarded, press_guard }
 import ./rules/caller { Caller }
 import ./rules/day { has_pleased, pleased_so_far }
 import ./rules/verdict { shape_of }
@@ -36,68 +36,18 @@ fn choose(choice: Choice, walk: Walk) {
 }
 
 pub view Finale(walk: Walk) {
-  live shape = shape_of(walk.pyramid)
-  live score = walk.score()
+  live guard = press_guard()
 
-  // The buttons appear under thumbs that are still walking, so they wait for a second.
-  var is_ready = false
-
-  // A click comes as a pointer or Space is let go, and counts only if that went down once they were
-  // ready. One from a key or a screen reader has no pointer, and a `click_count` of 0.
-  var timely = Set<Finger>()
-  var was_pointer_early = false
-
-  task get_ready {
-    await sleep(1s)
-    @is_ready = true
-  }
-
-  fn put_down(take finger: Finger) {
-    if @is_ready { @timely.add(finger) }
-  }
-
-  fn ignore_early_space(event: KeyEvent) {
-    if event.key == " " and not @timely.has(:key(event.code)) { event.prevent_default() }
-  }
-
-  fn click(choice: Choice, event: PointerEvent) {
-    if @is_ready and (event.click_count == 0 or not @was_pointer_early) { choose(choice, walk) }
-  }
-
-  <div
-    class="bill"
-    on.pointerdown={put_down(:pointer(event.id))}
-    on.pointerup={@was_pointer_early = not @timely.has(:pointer(event.id))}
-    on.keydown={
-      if not event.repeat { put_down(:key(event.code)) }
-      ignore_early_space(event)
-    }
-    on.keyup={ignore_early_space(event)}
-  >
+  <Guarded class="bill" guard={@guard}>
     <section class="poster">
-      <div class="story">
-        <hgroup>
-          <p class="overline">"{walk.visitor.title} beholds"</p>
-          <h1 tabindex="-1" autofocus>{@shape.title}</h1>
-          <p class="tally">"{@score.aboard} of 10 aboard, in {words.clock(@score.ms)}"</p>
-          if game.is_new_best { <p class="overline">"Your best yet"</p> }
-        </hgroup>
-        <blockquote>
-          "“{words.greeting(walk.visitor, walk.missed())} {words.review(@shape)}”"
-        </blockquote>
-        <Demands walk={walk}/>
-        if not walk.falls.is_empty() { <p class="lost">{words.left_behind(walk.falls)}</p> }
-        if not walk.sitting_out.is_empty() {
-          <p class="sitting-out">{words.sitting_out(walk.sitting_out)}</p>
-        }
-      </div>
+      <PosterStory walk={walk}/>
       if walk.caller is some(caller) { <Outcome walk={walk} caller={caller}/> }
       <div class="choices">
         for choice in choices(walk) {
           <button
             class.primary={choice.is_primary}
-            aria-disabled={not @is_ready}
-            on.click={click(choice, event)}
+            aria-disabled={not @guard.is_ready}
+            on.click={if @guard.allows(event) { choose(choice, walk) }}
           >
             {choice.label}
           </button>
@@ -109,6 +59,29 @@ pub view Finale(walk: Walk) {
       visitor={walk.visitor}
       label="{words.names(walk.pyramid.aboard())} at the open door"
     />
+  </Guarded>
+}
+
+// The part of the poster that scrolls.
+view PosterStory(walk: Walk) {
+  live shape = shape_of(walk.pyramid)
+  live score = walk.score()
+
+  <div class="story">
+    <hgroup>
+      <p class="overline">"{walk.visitor.title} beholds"</p>
+      <h1 tabindex="-1" autofocus>{@shape.title}</h1>
+      <p class="tally">"{@score.aboard} of 10 aboard, in {words.clock(@score.ms)}"</p>
+      if game.is_new_best { <p class="overline">"Your best yet"</p> }
+    </hgroup>
+    <blockquote>
+      "“{words.greeting(walk.visitor, walk.missed())} {words.review(@shape)}”"
+    </blockquote>
+    <Demands walk={walk}/>
+    if not walk.falls.is_empty() { <p class="lost">{words.left_behind(walk.falls)}</p> }
+    if not walk.sitting_out.is_empty() {
+      <p class="sitting-out">{words.sitting_out(walk.sitting_out)}</p>
+    }
   </div>
 }
 
