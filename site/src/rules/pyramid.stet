@@ -55,6 +55,14 @@ pub fn Pyramid.floor_middle(self) -> Int {
   ((slots.min() else 0) + (slots.max() else 0)) * (place_width / 2)
 }
 
+// Whether the same acrobats are in the same places in the bottom row.
+pub spec fn is_same_floor(a: Pyramid, b: Pyramid) -> Bool {
+  every one: Acrobat {
+    (here, there) = (a.places.get(one), b.places.get(one))
+    here == there or (here?.row != 0 and there?.row != 0)
+  }
+}
+
 // The x of the point on the floor that the player steers.
 pub fn Pyramid.middle(self) -> Int { @floor_middle() - @off_center }
 

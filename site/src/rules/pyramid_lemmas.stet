@@ -112,13 +112,6 @@ proof fn has_opening_below(pyramid: Pyramid, from: Place) {
   }
 }
 
-pub spec fn is_same_floor(a: Pyramid, b: Pyramid) -> Bool {
-  every one: Acrobat {
-    (here, there) = (a.places.get(one), b.places.get(one))
-    here == there or (here?.row != 0 and there?.row != 0)
-  }
-}
-
 pub proof fn same_floor_same_middle(a: Pyramid, b: Pyramid) {
   require is_same_floor(a, b)
   claim a.floor_middle() == b.floor_middle()
